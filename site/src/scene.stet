@@ -1,0 +1,34 @@
+// One disc, filmed by two cameras.
+import ./motion { Disc, Look, Rate, Speed }
+
+pub table Camera | letter: Str {
+  a | "A"
+  b | "B"
+}
+
+pub data Scene { disc: Disc, rate_a: Rate, rate_b: Rate }
+
+pub fn Scene.rate(self, camera: Camera) -> Rate {
+  match camera {
+    :a => @rate_a
+    :b => @rate_b
+  }
+}
+
+pub fn Scene.look(self, camera: Camera) -> Look { @disc.look(@rate(camera)) }
+
+// The same disc and cameras, had the disc been turning at another speed.
+pub fn Scene.at_speed(self, speed: Speed) -> Scene {
+  Scene { ..self, disc: Disc { markings: @disc.markings, speed } }
+}
+
+// Whether the camera would have seen the same thing at this speed.
+pub fn Scene.fits(self, speed: Speed, camera: Camera) -> Bool {
+  @at_speed(speed).look(camera) == @look(camera)
+}
+
+pub fn Scene.fits_both(self, speed: Speed) -> Bool { @fits(speed, :a) and @fits(speed, :b) }
+
+pub fn Scene.fits_only(self, speed: Speed, camera: Camera) -> Bool {
+  @fits(speed, camera) and not @fits_both(speed)
+}
