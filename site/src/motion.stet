@@ -20,6 +20,16 @@ pub data Disc { markings: Markings, speed: Speed }
 // markings exactly halfway between their last places, so that neither direction is the shorter.
 pub type Look = still | forward(Int) | backward(Int) | flipping
 
+// What's left of a look when nobody is counting.
+pub type Way = still | forward | backward | flipping
+
+pub table Look.way(self) -> Way {
+  :still       => :still
+  :forward(_)  => :forward
+  :backward(_) => :backward
+  :flipping    => :flipping
+}
+
 // How many markings really pass a fixed point each second.
 pub fn Disc.passes(self) -> Int { @speed * @markings }
 

@@ -2,8 +2,12 @@
 import ./motion { Disc, Look, Rate, Speed }
 
 pub table Camera | letter: Str {
-  a | "A"
-  b | "B"
+  a              | "A"
+  b              | "B"
+}
+
+pub fn Camera.other(self) -> Camera {
+  if self == :a { :b } else { :a }
 }
 
 pub data Scene { disc: Disc, rate_a: Rate, rate_b: Rate }

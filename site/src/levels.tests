@@ -1,0 +1,56 @@
+// The jump between two snapshots, in notches. This uses none of the page's own arithmetic.
+fn jump(scene: Scene, speed: Int, rate: Int) -> Int { speed * scene.disc.markings % rate }
+
+fn cameras_fooled(scene: Scene, speed: Int) -> Int {
+  [scene.rate_a, scene.rate_b].count(rate => {
+    jump(scene, speed, rate) == jump(scene, scene.disc.speed, rate)
+  })
+}
+
+test "a dealt puzzle keeps to its level, and has one answer" (level: Level, seed: Int) {
+  puzzle = level.deal(seed)
+  expect puzzle.choices.size == level.choice_count
+  expect level.markings.has(puzzle.scene.disc.markings)
+  for speed in puzzle.choices {
+    expect 7 <= speed <= level.top
+    expect cameras_fooled(puzzle.scene, speed) == if speed == puzzle.answer() { 2 } else { 1 }
+  }
+
+  for speed in 1..=level.top {
+    expect speed == puzzle.answer() or cameras_fooled(puzzle.scene, speed) < 2
+  }
+}
+
+test "without meters, direction alone rules out each wrong choice" (seed: Int) {
+  puzzle = Level.by_eye.deal(seed)
+  for speed in puzzle.choices {
+    guess = puzzle.scene.at_speed(speed)
+    agrees = Camera.all.all(camera => guess.look(camera).way() == puzzle.scene.look(camera).way())
+    expect agrees == (speed == puzzle.answer())
+  }
+}
+
+// A deal tries every scene, so this also shows that it can't run out.
+test "every level has plenty of scenes that make a puzzle" {
+  var rng = random.new(1)
+  for level in Level.all {
+    var count = 0
+    for scene in level.scenes() {
+      if level.puzzle_for(scene, edit rng) is not none { count += 1 }
+    }
+
+    expect count >= 40
+  }
+}
+
+test "the answer has no favorite place among the choices" {
+  level = each(Level.all)
+  var wins = List.filled(level.choice_count, 0)
+  for seed in 0..200 {
+    puzzle = level.deal(seed)
+    wins[puzzle.choices.find(puzzle.answer()) else panic("the answer is offered")] += 1
+  }
+
+  fair_share = 200 / level.choice_count
+  expect wins.all(count => fair_share / 2 < count < fair_share * 3 / 2)
+}
