@@ -1,0 +1,48 @@
+// Free play, with every number in the player's hands.
+import ./monitor { Monitor }
+import ./motion { Disc }
+import ./scene { Scene }
+import ./slider { Slider }
+
+var setup = Scene { disc: Disc { markings: 3, speed: 23 }, rate_a: 10, rate_b: 17 }
+
+pub view Lab() {
+  <div class="stage">
+    <Monitor scene={@setup} camera={:a}/>
+    <Monitor scene={@setup} camera={:b}/>
+  </div>
+  <section class="side panel">
+    <h2 class="title">"Your own experiment"</h2>
+    <p>"Can you freeze both cameras at once? Or send them opposite ways?"</p>
+    <Slider
+      label="Turns a second"
+      number={@setup.disc.speed}
+      low={1}
+      high={motion.top_speed}
+      on.slide={@setup.disc.speed = value}
+    />
+    <Slider
+      label="Markings"
+      number={@setup.disc.markings}
+      low={1}
+      high={motion.most_markings}
+      on.slide={@setup.disc.markings = value}
+    />
+    <div class="camera-a">
+      <RateSlider letter="A" rate={@setup.rate_a} on.slide={@setup.rate_a = value}/>
+    </div>
+    <div class="camera-b">
+      <RateSlider letter="B" rate={@setup.rate_b} on.slide={@setup.rate_b = value}/>
+    </div>
+  </section>
+}
+
+view RateSlider(letter: Str, rate: Int, on.slide: Int) {
+  <Slider
+    label="Camera {letter}'s snapshots a second"
+    number={rate}
+    low={motion.lowest_rate}
+    high={motion.highest_rate}
+    on.slide={on.slide(value)}
+  />
+}

@@ -1,0 +1,22 @@
+.monitor { display: grid; gap: 0.5rem; align-content: space-between }
+header { display: flex; flex-wrap: wrap; gap: 0 0.5rem; justify-content: space-between; align-items: center }
+h2 { display: flex; gap: 0.35rem; align-items: center; color: var(--tint) }
+.rate { color: var(--muted-foreground); font-size: 0.8rem }
+.rate b { color: var(--foreground); font-size: 1.1rem }
+
+.screen { width: 100%; max-width: 13.5rem; justify-self: center }
+.corners { fill: none; stroke: var(--tint); stroke-opacity: 0.6; stroke-width: 1.5 }
+.pointer { fill: var(--tint) }
+
+.filmstrip { display: flex; justify-content: center; gap: 2px }
+.filmstrip svg { flex: 1; min-width: 0; max-width: 2.6rem; background: var(--well); border-radius: 4px }
+
+.meter { display: flex; gap: 0.6rem; align-items: center; justify-content: center; min-height: 2.6rem }
+.meter :global(svg) { flex: none; width: 1.5rem; height: 1.5rem; color: var(--tint) }
+.meter p { display: grid; line-height: 1.25 }
+.meter span { color: var(--muted-foreground); font-size: 0.8rem }
+
+@media (max-width: 40rem) {
+  .meter :global(svg) { display: none }
+  .meter { font-size: 0.85rem; text-align: center }
+}

@@ -1,0 +1,61 @@
+// One camera's screen, with its first few snapshots and its meter.
+import icons { Icon }
+import ./motion { Disc, Rate, Way }
+import ./plate
+import ./playback
+import ./scene { Camera, Scene }
+import ./shutter
+import ./wording
+
+const filmstrip_length: u8 = 5
+
+pub view Monitor(scene: Scene, camera: Camera) {
+  live rate = scene.rate(camera)
+  live look = scene.look(camera)
+  live snapshot = shutter.snapshot_at(playback.now, @rate)
+
+  <section class="monitor panel camera-{camera.name}" aria-label="Camera {camera.letter}">
+    <header>
+      <h2><Icon name={icons.camera}/>"Camera {camera.letter}"</h2>
+      <p class="rate"><b>"{@rate}"</b> " snapshots a second"</p>
+    </header>
+    <svg
+      class="screen"
+      viewBox="-120 -120 240 240"
+      role="img"
+      aria-label={wording.seeming(@look.way())}
+    >
+      <path
+        class="corners"
+        d="M-118 -98 v-20 h20 M118 -98 v-20 h-20 M-118 98 v20 h20 M118 98 v20 h-20"
+      />
+      <path class="pointer" d="M-5 -119 h10 l-5 8 Z"/>
+      <Snapshot disc={scene.disc} rate={@rate} snapshot={@snapshot}/>
+    </svg>
+    <div class="filmstrip" role="img" aria-label="{filmstrip_length} snapshots in a row">
+      for frame in 0..filmstrip_length {
+        <svg viewBox="-120 -120 240 240">
+          <Snapshot disc={scene.disc} rate={@rate} snapshot={frame}/>
+        </svg>
+      }
+    </div>
+    <div class="meter">
+      <WayIcon way={@look.way()}/>
+      <p><span>{wording.seeming(@look.way())}</span><b>{wording.reading(@look)}</b></p>
+    </div>
+  </section>
+}
+
+view Snapshot(disc: Disc, rate: Rate, snapshot: u8) {
+  <plate.Face/>
+  <plate.Pattern markings={disc.markings} degrees={plate.snapshot_degrees(disc, rate, snapshot)}/>
+}
+
+view WayIcon(way: Way) {
+  match way {
+    :still => <Icon name={icons.circle_dot}/>
+    :forward => <Icon name={icons.rotate_cw}/>
+    :backward => <Icon name={icons.rotate_ccw}/>
+    :flipping => <Icon name={icons.arrow_left_right}/>
+  }
+}

@@ -1,0 +1,14 @@
+// A labeled slider for a whole number.
+pub view Slider(label: Str, number: Int, low: Int, high: Int, on.slide: Int) {
+  <label>
+    <span>{label}<b aria-hidden="true">"{number}"</b></span>
+    <input
+      type="range"
+      aria-label={label}
+      min={low}
+      max={high}
+      value={number}
+      on.input={on.slide(value.clamp(low, high))}
+    />
+  </label>
+}
