@@ -20,7 +20,8 @@
 .camera-a { --tint: #ffc46b }
 .camera-b { --tint: #c9a9ff }
 
-body { background: radial-gradient(90rem 40rem at 35% 0, #14294a, #070d17) no-repeat #070d17 }
+html { background: #070d17 }
+body { min-height: 100dvh; background: radial-gradient(90rem 40rem at 35% 0, #14294a, #070d17) }
 h2, h3, p { margin: 0 }
 h2 { font: 600 0.95rem var(--font-sans); white-space: nowrap }
 h2.title { font: 600 1.45rem/1.2 var(--font-heading); white-space: normal }

@@ -1,16 +1,13 @@
 // Free play, with every number in the player's hands.
-import ./monitor { Monitor }
 import ./motion { Disc }
 import ./scene { Scene }
 import ./slider { Slider }
+import ./stage { Stage }
 
 var setup = Scene { disc: Disc { markings: 3, speed: 23 }, rate_a: 10, rate_b: 17 }
 
 pub view Lab() {
-  <div class="stage">
-    <Monitor scene={@setup} camera={:a}/>
-    <Monitor scene={@setup} camera={:b}/>
-  </div>
+  <Stage scene={@setup}/>
   <section class="side panel">
     <h2 class="title">"Your own experiment"</h2>
     <p>"Can you freeze both cameras at once? Or send them opposite ways?"</p>

@@ -1,0 +1,12 @@
+// The real disc, with a camera's screen on each side of it.
+import ./monitor { Monitor }
+import ./rig { Rig }
+import ./scene { Scene }
+
+pub view Stage(scene: Scene, is_secret: Bool = false) {
+  <div class="stage">
+    <Monitor scene={scene} camera={:a}/>
+    <Rig disc={scene.disc} is_secret={is_secret}/>
+    <Monitor scene={scene} camera={:b}/>
+  </div>
+}
