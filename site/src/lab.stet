@@ -1,5 +1,6 @@
 // Free play, with every number in the player's hands.
 import ./motion { Disc }
+import ./replay { Replay }
 import ./scene { Scene }
 import ./slider { Slider }
 import ./stage { Stage }
@@ -32,6 +33,7 @@ pub view Lab() {
       <RateSlider letter="B" rate={@setup.rate_b} on.slide={@setup.rate_b = value}/>
     </div>
   </section>
+  <div class="below"><Replay scene={@setup}/></div>
 }
 
 view RateSlider(letter: Str, rate: Int, on.slide: Int) {

@@ -1,6 +1,8 @@
 // The disc, seen from above. It's drawn round the origin, with a radius of 100.
 import ./motion { Disc, Markings, Rate }
 
+pub const marking_shape = "M0 -13 L8 -76 A8.1 8.1 0 1 0 -8 -76 Z"
+
 // The gradients that every drawing shares. The page draws this once.
 pub view Paints() {
   <svg class="paints" aria-hidden="true">
@@ -44,7 +46,7 @@ pub view Pattern(markings: Markings, degrees: F64) {
           class="fern"
           d="M0 -26 l-9 -9 M0 -26 l9 -9 M0 -38 l-15 -14 M0 -38 l15 -14 M0 -51 l-21 -18 M0 -51 l21 -18"
         />
-        <path class="marking" d="M0 -13 L8 -76 A8.1 8.1 0 1 0 -8 -76 Z"/>
+        <path class="marking" d={marking_shape}/>
       </g>
     }
   </g>

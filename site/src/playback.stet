@@ -2,11 +2,14 @@
 import ./shutter { Instant }
 
 pub var now: Instant = 0
-pub var is_paused = prefers_stillness()
-
-pub fn prefers_stillness() -> Bool { Window.matches_media("(prefers-reduced-motion: reduce)") }
+pub var is_paused = Window.matches_media("(prefers-reduced-motion: reduce)")
 
 pub fn toggle_pause() { @is_paused = not @is_paused }
+
+// Frame times are in milliseconds. A hidden tab gets no frames, so a long gap counts as a short one.
+pub fn microseconds_between(earlier: F64, later: F64) -> Int {
+  ((later - earlier) * 1000.0).round().to_int_clamped(0, shutter.second / 10)
+}
 
 task run_clock {
   run while not @is_paused
@@ -14,8 +17,7 @@ task run_clock {
   var last_frame = await Window.next_frame()
   loop {
     frame = await Window.next_frame()
-    microseconds = ((frame - last_frame) * 1000.0).round().to_int_clamped(0, shutter.second)
-    @now = shutter.advance(@now, microseconds)
+    @now = shutter.advance(@now, microseconds_between(last_frame, frame))
     last_frame = frame
   }
 }

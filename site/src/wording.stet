@@ -1,5 +1,5 @@
 // The page's numbers and looks, put into words.
-import ./motion { Look, Way }
+import ./motion { Disc, Look, Rate, Way }
 
 pub table seeming(way: Way) -> Str {
   :still    => "Seems to stand still"
@@ -22,5 +22,28 @@ pub fn markings_a_second(count: Int) -> Text { "{count.with_noun("marking", "mar
 
 pub fn turns_a_second(count: Int) -> Text { "{count.with_noun("turn", "turns")} a second" }
 
+// How far the disc really turns between two snapshots, as in "2 and 3/10 turns".
+pub fn turns_between(disc: Disc, rate: Rate) -> Text {
+  (whole, rest) = (disc.speed / rate, disc.speed % rate)
+  if rest == 0 { return whole.with_noun("turn", "turns") }
+  divisor = rest.gcd(rate)
+  fraction = "{rest / divisor}/{rate / divisor}"
+  if whole == 0 { "{fraction} of a turn" } else { "{whole} and {fraction} turns" }
+}
+
+// The sum that leads from the markings that really pass to those that seem to.
+pub fn working(disc: Disc, rate: Rate) -> Text {
+  drift = disc.drift(rate)
+  "{disc.passes()} − {(disc.passes() - drift) / rate} × {rate} = {signed(drift)}"
+}
+
+pub fn signed(number: Int) -> Text {
+  if number > 0 { "+{number}" } else if number < 0 { "−{-number}" } else { "0" }
+}
+
+expect turns_between(Disc { markings: 3, speed: 22 }, 8) == "2 and 3/4 turns"
+expect turns_between(Disc { markings: 3, speed: 5 }, 6) == "5/6 of a turn"
+expect turns_between(Disc { markings: 3, speed: 6 }, 6) == "1 turn"
+expect working(Disc { markings: 3, speed: 23 }, 10) == "69 − 7 × 10 = −1"
 expect reading(:backward(1)) == "−1 marking a second"
 expect reading(:forward(3)) == "+3 markings a second"

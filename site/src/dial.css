@@ -1,0 +1,7 @@
+.dial { width: 100%; max-width: 11.5rem }
+.outline { fill: none; stroke: #1b3d63; stroke-width: 1.4; stroke-dasharray: 4 3 }
+.trail { fill: none; stroke: var(--tint); stroke-width: 2.5; stroke-linecap: round; stroke-linejoin: round }
+.tag { fill: var(--tint) }
+.tag path { stroke: var(--tint); stroke-width: 2 }
+.shaft { fill: none; stroke: #c2185b; stroke-width: 4.5 }
+.head { fill: #c2185b; stroke: #fff; stroke-width: 1.2; stroke-linejoin: round }

@@ -1,0 +1,116 @@
+// The slow replay, which fills in the turns between two snapshots. Given a guess, it runs that
+// speed beside the real one.
+import icons { Icon }
+import ./dial { Dial }
+import ./motion { Disc, Rate, Speed }
+import ./playback
+import ./scene { Camera, Scene }
+import ./sweep { Share }
+import ./wording
+
+pub view Replay(scene: Scene, guess: Speed? = none) {
+  var position: Share = 0
+  var is_running = false
+
+  // On a paused page, a new replay shows its last frame, which has the whole story.
+  task start_over {
+    restart on scene, guess
+
+    @position = if playback.is_paused { sweep.whole } else { 0 }
+    @is_running = not playback.is_paused
+  }
+
+  task stop_with_the_page {
+    run while playback.is_paused
+
+    @is_running = false
+  }
+
+  task roll {
+    run while @is_running
+
+    var last_frame = await Window.next_frame()
+    while @position < sweep.whole {
+      frame = await Window.next_frame()
+      microseconds = playback.microseconds_between(last_frame, frame)
+      @position = sweep.advance(scene, guess, @position, microseconds)
+      last_frame = frame
+    }
+
+    @is_running = false
+  }
+
+  fn toggle() {
+    if @position == sweep.whole { @position = 0 }
+    @is_running = not @is_running
+  }
+
+  fn scrub(to: Int) {
+    @is_running = false
+    @position = to.clamp(0, sweep.whole)
+  }
+
+  <section id="replay" class="replay panel" aria-label="Slow replay">
+    <header>
+      <h2>"Between two snapshots"</h2>
+      <p class="slowdown">"{sweep.slowdown(scene, guess)} times slower"</p>
+      <input
+        type="range"
+        aria-label="Moment in the replay"
+        min="0"
+        max={sweep.whole}
+        step={sweep.whole / 100}
+        value={@position}
+        on.input={scrub(value)}
+      />
+      <button class="small" on.click={toggle()}>
+        <Icon name={if @is_running { icons.square } else { icons.play }}/>
+        if @is_running { "Stop replay" } else { "Play replay" }
+      </button>
+    </header>
+    for camera in Camera.all {
+      <CameraReplay scene={scene} guess={guess} camera={camera} position={@position}/>
+    }
+    <p class="legend">
+      "The spiral follows one marking all the way. Dashes show the last snapshot, "
+      "and the red arrow is the short hop that the eye believes."
+    </p>
+  </section>
+}
+
+view CameraReplay(scene: Scene, guess: Speed?, camera: Camera, position: Share) {
+  live share = sweep.share_for(scene, camera, position)
+  live rate = scene.rate(camera)
+
+  <div class="pair camera-{camera.name}" class.alone={guess is none}>
+    <h3>
+      "Camera {camera.letter}"
+      if guess is some(speed) {
+        if scene.fits(speed, camera) { " can't tell them apart" } else { " tells them apart" }
+      }
+    </h3>
+    <figure class="real">
+      <Journey title="Really {scene.disc.speed}" disc={scene.disc} rate={@rate} share={@share}/>
+    </figure>
+    if guess is some(speed) {
+      <figure class="guess">
+        <Journey
+          title="If it were {speed}"
+          disc={scene.at_speed(speed).disc}
+          rate={@rate}
+          share={@share}
+        />
+      </figure>
+    }
+  </div>
+}
+
+view Journey(title: Str, disc: Disc, rate: Rate, share: Share) {
+  <Dial disc={disc} rate={rate} share={share}/>
+  <figcaption>
+    <b>{title}</b>
+    <span>"Makes {wording.turns_between(disc, rate)}"</span>
+    <span>{wording.seeming(disc.look(rate).way())}</span>
+    <span class="working">{wording.working(disc, rate)}</span>
+  </figcaption>
+}

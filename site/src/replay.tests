@@ -1,0 +1,77 @@
+import test_tabs { css, wait }
+import ./helpers { degrees, open_lab }
+
+with test_tabs
+
+test "the replay fills in every turn, and ends on the second snapshot" {
+  tab = open_lab(23, 3, 10, 15)
+  tab.set_frame_rate(20)
+  expect tab.is_visible("35 times slower") and tab.count(css(".hop")) == 0
+  wait(4s)
+
+  // The disc makes 2.3 turns for camera A, and 23/15 for camera B.
+  expect degrees(tab, ".replay .camera-a .pattern") == 828.0
+  expect degrees(tab, ".replay .camera-a .tag") == 828.0
+  expect degrees(tab, ".replay .camera-b .pattern") == 552.0
+  expect degrees(tab, ".replay .camera-a .hop .head") == -12.0
+  expect degrees(tab, ".replay .camera-b .hop .head") == -48.0
+  expect tab.texts(css(".replay .camera-a figcaption > *"))
+    == ["Really 23", "Makes 2 and 3/10 turns", "Seems to go backward", "69 − 7 × 10 = −1"]
+  expect tab.texts(css(".replay .camera-b figcaption > *"))
+    == ["Really 23", "Makes 1 and 8/15 turns", "Seems to go backward", "69 − 5 × 15 = −6"]
+}
+
+test "the spiral ends where the marking does" {
+  tab = open_lab(9, 1, 4, 8)
+  tab.type("Moment in the replay", "1000000")
+  trail = tab.attribute(css(".camera-a .trail"), "d") else ""
+
+  // Two turns and a quarter is three o'clock, and 2¼ windings out from 111.
+  expect trail.starts_with("M0 -111") and trail.contains(" L131.3 ")
+}
+
+test "the replay is as slow as it says, and both cameras watch the same disc" {
+  tab = open_lab(20, 1, 5, 6)
+  expect tab.is_visible("30 times slower")
+  wait(100ms)
+  before = degrees(tab, ".replay .camera-a .pattern")
+  wait(1500ms)
+  after = degrees(tab, ".replay .camera-a .pattern")
+
+  // That's one turn, give or take a frame of the screen.
+  expect (after - before - 360.0).abs() < 5.0
+  expect (after - degrees(tab, ".replay .camera-b .pattern")).abs() < 0.02
+}
+
+test "a still picture has no hop, and a tie has one each way" {
+  tab = open_lab(6, 1, 6, 4)
+  tab.type("Moment in the replay", "1000000")
+  expect tab.count(css(".camera-a .hop")) == 0 and tab.count(css(".camera-b .hop")) == 2
+}
+
+test "scrubbing stops the replay, which goes on from there, and then starts over" {
+  tab = open_lab(4, 1, 4, 16)
+  tab.set_frame_rate(20)
+  tab.type("Moment in the replay", "500000")
+  wait(1s)
+  expect degrees(tab, ".replay .camera-a .pattern") == 180.0
+  expect degrees(tab, ".replay .camera-b .pattern") == 90.0
+  tab.click("Play replay")
+  wait(1700ms)
+  expect degrees(tab, ".replay .camera-a .pattern") == 360.0
+  tab.click("Play replay")
+  tab.click("Stop replay")
+  wait(1s)
+  expect degrees(tab, ".replay .camera-a .pattern") < 10.0
+}
+
+test "a change of speed starts the replay over, unless the page is paused" {
+  tab = open_lab(4, 1, 4, 16)
+  tab.type("Moment in the replay", "500000")
+  tab.type("Turns a second", "5")
+  expect tab.is_visible("Stop replay") and degrees(tab, ".replay .camera-a .pattern") < 10.0
+  tab.click("Pause")
+  expect tab.is_visible("Play replay")
+  tab.type("Turns a second", "6")
+  expect tab.is_visible("Play replay") and degrees(tab, ".replay .camera-a .pattern") == 540.0
+}
