@@ -1,9 +1,12 @@
 // Free play, with every number in the player's hands.
-import ./motion { Disc }
+import ./motion { Disc, Speed }
 import ./replay { Replay }
-import ./scene { Scene }
+import ./scene { Camera, Scene }
 import ./slider { Slider }
+import ./speed_map { SpeedMap }
 import ./stage { Stage }
+
+const landmarks: List<Speed> = [1, 10, 20, 30, 40, 50, 60]
 
 var setup = Scene { disc: Disc { markings: 3, speed: 23 }, rate_a: 10, rate_b: 17 }
 
@@ -33,7 +36,10 @@ pub view Lab() {
       <RateSlider letter="B" rate={@setup.rate_b} on.slide={@setup.rate_b = value}/>
     </div>
   </section>
-  <div class="below"><Replay scene={@setup}/></div>
+  <div class="below">
+    <Replay scene={@setup}/>
+    <SpeedMap scene={@setup} top={motion.top_speed} labeled={landmarks} cameras={Camera.all}/>
+  </div>
 }
 
 view RateSlider(letter: Str, rate: Int, on.slide: Int) {

@@ -1,0 +1,16 @@
+.speed-map { display: grid; gap: 0.2rem }
+svg { margin-top: 0.4rem; overflow: visible }
+.both { fill: var(--ice); fill-opacity: 0.16 }
+.axis { stroke: var(--line) }
+.bar { stroke: #5a6f8d; fill: #5a6f8d; stroke-width: 1.5 }
+.bar.fits { stroke: var(--tint); fill: var(--tint); stroke-width: 4 }
+.labels line { stroke: var(--ice); stroke-opacity: 0.25; stroke-dasharray: 2 3 }
+.labels text { fill: var(--foreground); font-size: 0.8rem; text-anchor: middle }
+p { font-size: 0.8rem }
+.legend { color: var(--muted-foreground) }
+.fitting { color: var(--tint); font-weight: 600 }
+
+/* Neighboring speeds would overlap on a phone, so every other label drops a line. */
+@media (max-width: 40rem) {
+  .crowded text:nth-of-type(even) { transform: translateY(13px) }
+}
