@@ -33,6 +33,7 @@ h2.title { font: 600 1.45rem/1.2 var(--font-heading); white-space: normal }
 .masthead hgroup { margin-inline-end: auto }
 .masthead h1 { margin: 0; font-size: 1.7rem; line-height: 1.15 }
 .masthead p { margin: 0; color: var(--muted-foreground); font-size: 0.9rem }
+.masthead .pause { min-width: 6.5rem }
 
 .bench {
   display: grid;
@@ -43,6 +44,21 @@ h2.title { font: 600 1.45rem/1.2 var(--font-heading); white-space: normal }
 .stage { grid-area: stage; display: grid; grid-template-columns: repeat(3, minmax(0, 1fr)); gap: 0.75rem }
 .side { grid-area: side; display: grid; gap: 0.85rem; padding: 1.1rem }
 .below { grid-area: below; display: grid; grid-template-columns: minmax(0, 1fr); gap: 0.75rem }
+.side:focus { outline: none }
+.side button.primary { height: 2.75rem }
+
+/* Numbered buttons, such as the lessons and the levels. */
+.steps { display: flex; gap: 0.3rem; align-items: center }
+.steps > span { margin-inline-end: auto; color: var(--muted-foreground); font-size: 0.8rem }
+.steps button { width: 2.25rem; padding: 0 }
+:is(.steps, .pad) button { border: 1px solid var(--line); background: var(--well); box-shadow: none }
+:is(.steps, .pad) button:hover { border-color: var(--ice) }
+:is(.steps, .pad) button[aria-pressed="true"] { border-color: var(--ice); background: #1c4262; color: #fff }
+
+.verdict { padding: 0.7rem 0.85rem; border-radius: 10px; background: color-mix(in srgb, var(--tone) 12%, transparent) }
+.verdict b { color: var(--tone) }
+.right { --tone: var(--right) }
+.wrong { --tone: var(--wrong) }
 
 @media (max-width: 66rem) {
   .bench { grid-template: "stage" "side" "below" / minmax(0, 1fr) }

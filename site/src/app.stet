@@ -1,7 +1,16 @@
 import icons { Icon }
+import widgets/tabs
 import ./lab { Lab }
+import ./learn { Learn }
 import ./plate
 import ./playback
+
+table Mode | label: Str {
+  learn    | "Learn"
+  lab      | "Lab"
+}
+
+var mode = Mode.learn
 
 view Page() {
   <div class="page dark" class.paused={playback.is_paused}>
@@ -11,16 +20,31 @@ view Page() {
         <h1>"How Fast Is It Spinning?"</h1>
         <p>"Two cameras, two illusions, one true speed."</p>
       </hgroup>
-      <button class="ghost" on.click={playback.toggle_pause()}>
-        if playback.is_paused {
-          <Icon name={icons.play}/>
-          "Resume"
-        } else {
-          <Icon name={icons.pause}/>
-          "Pause"
-        }
-      </button>
+      <tabs.Tabs
+        id="modes"
+        aria-label="Modes"
+        items={Mode.all}
+        selected={@mode}
+        on.select={@mode = value}
+      >
+        view label(tab) { {tab.label} }
+      </tabs.Tabs>
+      <PauseButton/>
     </header>
-    <main class="bench"><Lab/></main>
+    <main>
+      <tabs.Panel id="modes" class="bench">
+        match @mode {
+          :learn => <Learn on.finish={@mode = :lab}/>
+          :lab => <Lab/>
+        }
+      </tabs.Panel>
+    </main>
   </div>
+}
+
+view PauseButton() {
+  <button class="ghost pause" on.click={playback.toggle_pause()}>
+    <Icon name={if playback.is_paused { icons.play } else { icons.pause }}/>
+    if playback.is_paused { "Resume" } else { "Pause" }
+  </button>
 }

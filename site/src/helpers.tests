@@ -3,6 +3,7 @@ import test_tabs { BrowserTab, css, open_tab }
 
 pub fn open_lab(speed: Int, markings: Int, rate_a: Int, rate_b: Int) -> BrowserTab {
   tab = open_tab("/")
+  tab.click("Lab")
   tab.type("Turns a second", "{speed}")
   tab.type("Markings", "{markings}")
   tab.type("Camera A's snapshots a second", "{rate_a}")

@@ -6,7 +6,8 @@ pub var is_paused = Window.matches_media("(prefers-reduced-motion: reduce)")
 
 pub fn toggle_pause() { @is_paused = not @is_paused }
 
-// Frame times are in milliseconds. A hidden tab gets no frames, so a long gap counts as a short one.
+// Frame times are in milliseconds. A hidden tab gets no frames, so a long gap counts as a short
+// one.
 pub fn microseconds_between(earlier: F64, later: F64) -> Int {
   ((later - earlier) * 1000.0).round().to_int_clamped(0, shutter.second / 10)
 }

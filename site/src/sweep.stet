@@ -34,7 +34,8 @@ pub proof fn ends_on_the_snapshot(scene: Scene, camera: Camera) {
 
 // How many times slower than life the replay runs.
 pub fn slowdown(scene: Scene, guess: Speed?) -> Int {
-  // No disc makes more than two turns in three seconds, and there's at least three seconds to watch.
+  // No disc makes more than two turns in three seconds, and there's at least three seconds to
+  // watch.
   claim 3 * scene.disc.speed <= 2 * result
   claim if guess is some(speed) { 3 * speed <= 2 * result }
   claim result >= 3 * min(scene.rate_a, scene.rate_b)
