@@ -44,6 +44,8 @@ h2.title { font: 600 1.45rem/1.2 var(--font-heading); white-space: normal }
 .stage { grid-area: stage; display: grid; grid-template-columns: repeat(3, minmax(0, 1fr)); gap: 0.75rem }
 .side { grid-area: side; display: grid; gap: 0.85rem; padding: 1.1rem }
 .below { grid-area: below; display: grid; grid-template-columns: minmax(0, 1fr); gap: 0.75rem }
+/* An empty live region has to stay in the page to be announced, but shouldn't leave a gap. */
+.side > [role="status"]:empty { position: absolute }
 .side:focus { outline: none }
 .side button.primary { height: 2.75rem }
 
@@ -54,6 +56,25 @@ h2.title { font: 600 1.45rem/1.2 var(--font-heading); white-space: normal }
 :is(.steps, .pad) button { border: 1px solid var(--line); background: var(--well); box-shadow: none }
 :is(.steps, .pad) button:hover { border-color: var(--ice) }
 :is(.steps, .pad) button[aria-pressed="true"] { border-color: var(--ice); background: #1c4262; color: #fff }
+
+.task { padding-inline-start: 0.75rem; border-inline-start: 3px solid var(--ice); font-size: 1.05rem; font-weight: 600 }
+
+button.choice {
+  display: flex;
+  flex: 1;
+  gap: 0.75rem;
+  align-items: center;
+  width: 100%;
+  justify-content: start;
+  min-height: 3.1rem;
+  padding: 0.35rem 0.75rem;
+  border: 1px solid var(--line);
+  border-radius: 10px;
+  background: var(--well);
+  text-align: start;
+}
+button.choice:enabled:hover, button.choice[aria-pressed="true"] { border-color: var(--ice); background: #14304a }
+button.choice > b { flex: none; width: 2.1rem; font-size: 1.55rem; text-align: center }
 
 .verdict { padding: 0.7rem 0.85rem; border-radius: 10px; background: color-mix(in srgb, var(--tone) 12%, transparent) }
 .verdict b { color: var(--tone) }

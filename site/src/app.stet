@@ -3,10 +3,12 @@ import widgets/tabs
 import ./lab { Lab }
 import ./learn { Learn }
 import ./plate
+import ./play { Play }
 import ./playback
 
 table Mode | label: Str {
   learn    | "Learn"
+  play     | "Puzzles"
   lab      | "Lab"
 }
 
@@ -34,7 +36,8 @@ view Page() {
     <main>
       <tabs.Panel id="modes" class="bench">
         match @mode {
-          :learn => <Learn on.finish={@mode = :lab}/>
+          :learn => <Learn on.finish={@mode = :play}/>
+          :play => <Play/>
           :lab => <Lab/>
         }
       </tabs.Panel>

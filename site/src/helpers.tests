@@ -17,4 +17,43 @@ pub fn degrees(tab: BrowserTab, selector: Str) -> F64 {
   transform.replace("rotate(", "").replace(")", "").to_float() else panic("it has another form")
 }
 
+pub fn open_level(level: Int) -> BrowserTab {
+  tab = open_tab("/")
+  tab.click("Puzzles")
+  tab.click("Level {level}")
+  tab
+}
+
+fn leading_number(text: Str) -> Int {
+  text.replace("−", "-").cut(' ').0.to_int() else panic("{text} doesn't begin with a number")
+}
+
+pub fn offered(tab: BrowserTab) -> List<Int> { tab.texts(css(".choice > b")).map(leading_number) }
+
+// The offered speeds that would put a camera's second snapshot where its filmstrip shows it. This
+// goes by the drawing alone, as a player would.
+pub fn fitting(tab: BrowserTab, camera: Str) -> List<Int> {
+  rate = leading_number(tab.texts(css(".monitor.{camera} .rate"))[0])
+  gap = 360.0 / F64(tab.count(css(".{camera} .screen .marking")))
+  drawn = degrees(tab, ".{camera} .filmstrip > :nth-child(2) .pattern")
+  offered(tab).filter(speed => {
+    gaps_apart = (360.0 * F64(speed) / F64(rate) - drawn) / gap
+    (gaps_apart - gaps_apart.round()).abs() < 0.001
+  })
+}
+
+pub fn deduce(tab: BrowserTab) -> Int {
+  for_b = fitting(tab, "camera-b")
+  [speed] = fitting(tab, "camera-a").filter(speed => for_b.has(speed))
+    else panic("there isn't exactly one speed that fits both cameras")
+  speed
+}
+
+pub fn a_wrong_choice(tab: BrowserTab) -> Int {
+  answer = deduce(tab)
+  offered(tab).first_where(speed => speed != answer) else panic("no choice is wrong")
+}
+
+pub fn pick(tab: BrowserTab, speed: Int) { tab.click("{speed} turns a second") }
+
 pub fn meters(tab: BrowserTab) -> List<Text> { tab.texts(css(".meter b")) }

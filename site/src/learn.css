@@ -1,4 +1,3 @@
-.task { padding-inline-start: 0.75rem; border-inline-start: 3px solid var(--ice); font-size: 1.05rem; font-weight: 600 }
 .pad { display: grid; grid-template-columns: repeat(4, 1fr); gap: 0.4rem }
 .pad span { grid-column: 1 / -1; color: var(--muted-foreground); font-size: 0.8rem }
 .pad button { height: 2.75rem; font-size: 1.15rem }

@@ -22,7 +22,8 @@ test "the four lessons are solved by the speeds that they talk about" {
   tab.click("Speed 9")
   expect meters(tab) == ["+1 marking a second", "−1 marking a second"]
   expect tab.texts(css(".fitting")) == ["Camera A fits 1, 5, 9", "Camera B fits 4, 9"]
-  expect tab.is_visible("On to the puzzles")
+  tab.click("On to the puzzles")
+  expect tab.is_visible("Which speed explains both cameras?")
 }
 
 test "a lesson is solved only while its speed is set" {

@@ -9,7 +9,7 @@ import ./wording
 
 const filmstrip_length: u8 = 5
 
-pub view Monitor(scene: Scene, camera: Camera) {
+pub view Monitor(scene: Scene, camera: Camera, has_meter: Bool) {
   live rate = scene.rate(camera)
   live look = scene.look(camera)
   live snapshot = shutter.snapshot_at(playback.now, @rate)
@@ -40,8 +40,13 @@ pub view Monitor(scene: Scene, camera: Camera) {
       }
     </div>
     <div class="meter">
-      <WayIcon way={@look.way()}/>
-      <p><span>{wording.seeming(@look.way())}</span><b>{wording.reading(@look)}</b></p>
+      if has_meter {
+        <WayIcon way={@look.way()}/>
+        <p><span>{wording.seeming(@look.way())}</span><b>{wording.reading(@look)}</b></p>
+      } else {
+        <Icon name={icons.eye}/>
+        <p><span>"The meter is off"</span><b>"Which way does it go?"</b></p>
+      }
     </div>
   </section>
 }

@@ -1,0 +1,75 @@
+// The puzzles' screen.
+import icons { Icon }
+import ./game
+import ./levels { Level }
+import ./question { Method, Question }
+import ./replay { Replay }
+import ./scene { Camera }
+import ./speed_map { SpeedMap }
+import ./stage { Stage }
+
+live puzzle = game.attempt.puzzle
+live is_over = game.attempt.is_over()
+
+pub view Play() {
+  <Stage
+    scene={@puzzle.scene}
+    is_secret={not @is_over}
+    has_meters={game.level.has_meters() or @is_over}
+  />
+  <section id="desk" class="side panel" tabindex="-1">
+    <LevelButtons/>
+    <h2 class="title">{game.level.title}</h2>
+    <div role="status">
+      if game.attempt.pick is some(pick) { <Verdict pick={pick}/> }
+    </div>
+    if @is_over {
+      <button class="primary" on.click={game.deal(game.level)}>
+        "Next puzzle"
+        <Icon name={icons.arrow_right}/>
+      </button>
+    } else {
+      <Question/>
+    }
+  </section>
+  <div class="below">
+    if @is_over {
+      <Replay scene={@puzzle.scene}/>
+      <PuzzleMap cameras={Camera.all}/>
+    } else {
+      if game.attempt.has_hint { <PuzzleMap cameras={[Camera.a]}/> }
+      <Method/>
+    }
+  </div>
+}
+
+view LevelButtons() {
+  <div class="steps" role="group" aria-label="Levels">
+    <span>"Level"</span>
+    for level in Level.all {
+      <button
+        aria-label="Level {level.number()}"
+        aria-pressed={level == game.level}
+        on.click={game.open(level)}
+      >
+        "{level.number()}"
+      </button>
+    }
+  </div>
+}
+
+view Verdict(pick: Int) {
+  if pick == @puzzle.answer() {
+    <p class="verdict right">
+      <b>"Yes, it's {pick}."</b> " No other choice explains both cameras."
+    </p>
+  } else {
+    <p class="verdict wrong">
+      <b>"It was {@puzzle.answer()}."</b> " Your {pick} fits only one camera."
+    </p>
+  }
+}
+
+view PuzzleMap(cameras: [Camera]) {
+  <SpeedMap scene={@puzzle.scene} top={game.level.top} labeled={@puzzle.choices} cameras={cameras}/>
+}

@@ -1,0 +1,80 @@
+// A puzzle before it's answered: the choices, and how to go about it.
+import icons { Icon }
+import ./game
+import ./motion { Speed }
+import ./wording
+
+pub view Question() {
+  <p class="task">"Which speed explains both cameras?"</p>
+  <ul class="choices">
+    for speed in game.attempt.puzzle.choices { <Choice speed={speed}/> }
+  </ul>
+  if game.attempt.has_hint {
+    <p class="muted" role="status">
+      "The map shows what camera A allows. The rest is up to camera B."
+    </p>
+  } else {
+    <button
+      class="ghost"
+      on.click={
+        game.take_hint()
+        Window.focus("desk")
+      }
+    >
+      <Icon name={icons.lightbulb}/>
+      "Take a hint"
+    </button>
+  }
+}
+
+view Choice(speed: Speed) {
+  live is_crossed = game.attempt.crossed_out.has(speed)
+  live passes = game.attempt.puzzle.scene.at_speed(speed).disc.passes()
+
+  <li class.crossed={@is_crossed}>
+    <button
+      class="plain choice"
+      aria-label={wording.turns_a_second(speed)}
+      disabled={@is_crossed}
+      on.click={game.answer(speed)}
+    >
+      <b>"{speed}"</b>
+      <span>
+        "turns a second"
+        if @passes != speed { <small>{wording.markings_a_second(@passes)}</small> }
+      </span>
+    </button>
+    <button
+      class="ghost icon"
+      aria-label="Cross out {speed}"
+      title="Cross out"
+      aria-pressed={@is_crossed}
+      on.click={game.toggle_cross(speed)}
+    >
+      <Icon name={if @is_crossed { icons.undo_2 } else { icons.x }}/>
+    </button>
+  </li>
+}
+
+pub view Method() {
+  <section class="panel method" aria-label="How to work it out">
+    <h2>"How to work it out"</h2>
+    <ol>
+      <li>
+        <b>"Count the markings"</b>
+        "Multiply a speed by the number of markings. That many pass the pointer each second."
+        <i>"Say 13 turns × 2 markings = 26"</i>
+      </li>
+      <li>
+        <b>"Drop what goes unseen"</b>
+        "Take away the nearest multiple of a camera's rate. What's left is the motion that it shows."
+        <i>"At 9 snapshots, 26 − 27 = −1"</i>
+      </li>
+      <li>
+        <b>"Check both cameras"</b>
+        "Plus is forward, and minus is backward. Every wrong speed fits one camera, so try the other too."
+        <i>"At 12 snapshots, 26 − 24 = +2"</i>
+      </li>
+    </ol>
+  </section>
+}
