@@ -46,6 +46,7 @@ h2.title { font: 600 1.45rem/1.2 var(--font-heading); white-space: normal }
 .below { grid-area: below; display: grid; grid-template-columns: minmax(0, 1fr); gap: 0.75rem }
 /* An empty live region has to stay in the page to be announced, but shouldn't leave a gap. */
 .side > [role="status"]:empty { position: absolute }
+.side > header { display: flex; gap: 0.5rem; align-items: center; justify-content: space-between }
 .side:focus { outline: none }
 .side button.primary { height: 2.75rem }
 

@@ -1,5 +1,7 @@
 import icons { Icon }
 import widgets/tabs
+import widgets/toasts
+import ./game
 import ./lab { Lab }
 import ./learn { Learn }
 import ./plate
@@ -12,7 +14,7 @@ table Mode | label: Str {
   lab      | "Lab"
 }
 
-var mode = Mode.learn
+var mode = if game.linked_ticket() is none { Mode.learn } else { Mode.play }
 
 view Page() {
   <div class="page dark" class.paused={playback.is_paused}>
@@ -42,6 +44,7 @@ view Page() {
         }
       </tabs.Panel>
     </main>
+    <toasts.ToastList/>
   </div>
 }
 

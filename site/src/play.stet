@@ -5,6 +5,7 @@ import ./levels { Level }
 import ./question { Method, Question }
 import ./replay { Replay }
 import ./scene { Camera }
+import ./share { ShareButton }
 import ./speed_map { SpeedMap }
 import ./stage { Stage }
 
@@ -19,7 +20,10 @@ pub view Play() {
   />
   <section id="desk" class="side panel" tabindex="-1">
     <LevelButtons/>
-    <h2 class="title">{game.level.title}</h2>
+    <header>
+      <h2 class="title">{game.level.title}</h2>
+      <ShareButton/>
+    </header>
     <div role="status">
       if game.attempt.pick is some(pick) { <Verdict pick={pick}/> }
     </div>
