@@ -13,6 +13,7 @@
   --ice: #9fdcff;
   --right: #7fe3b0;
   --wrong: #ff9a9a;
+  --pen: #c2185b;
   --tint: var(--ice);
 }
 
@@ -60,6 +61,8 @@ h2.title { font: 600 1.45rem/1.2 var(--font-heading); white-space: normal }
 
 .task { padding-inline-start: 0.75rem; border-inline-start: 3px solid var(--ice); font-size: 1.05rem; font-weight: 600 }
 
+.choices { display: grid; gap: 0.4rem; margin: 0; padding: 0; list-style: none }
+.choices li { display: flex; gap: 0.4rem; align-items: center; margin: 0 }
 button.choice {
   display: flex;
   flex: 1;

@@ -3,5 +3,5 @@
 .trail { fill: none; stroke: var(--tint); stroke-width: 2.5; stroke-linecap: round; stroke-linejoin: round }
 .tag { fill: var(--tint) }
 .tag path { stroke: var(--tint); stroke-width: 2 }
-.shaft { fill: none; stroke: #c2185b; stroke-width: 4.5 }
-.head { fill: #c2185b; stroke: #fff; stroke-width: 1.2; stroke-linejoin: round }
+.shaft { fill: none; stroke: var(--pen); stroke-width: 4.5 }
+.head { fill: var(--pen); stroke: #fff; stroke-width: 1.2; stroke-linejoin: round }

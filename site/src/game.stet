@@ -8,6 +8,9 @@ import ./ticket { Ticket }
 pub var dealt = linked_ticket() else random_ticket(:single)
 pub var attempt = Round(@dealt.puzzle())
 
+// The wrong speed that's shown beside the real one, once the puzzle is answered.
+pub var compared: Speed? = none
+
 pub live level = @dealt.level
 
 // The puzzle that the page's address names, if a friend has sent one.
@@ -29,6 +32,7 @@ pub fn deal(chosen: Level) {
     @attempt = Round(@dealt.puzzle())
   }
 
+  @compared = none
   forget_link()
 }
 
@@ -38,8 +42,18 @@ pub fn open(chosen: Level) {
 }
 
 pub fn answer(speed: Speed) {
-  _ = @attempt.answer(speed)
+  outcome = @attempt.answer(speed) else return
+  @compared = if outcome == :missed {
+    speed
+  } else {
+    @attempt.puzzle.choices.first_where(other => other != speed)
+  }
+
   forget_link()
+}
+
+pub fn compare(speed: Speed) {
+  @compared = if speed == @attempt.puzzle.answer() { none } else { speed }
 }
 
 pub fn take_hint() { @attempt.take_hint() }

@@ -6,6 +6,7 @@ h2 { display: flex; gap: 0.35rem; align-items: center; color: var(--tint) }
 
 .screen { width: 100%; max-width: 13.5rem; justify-self: center }
 .corners { fill: none; stroke: var(--tint); stroke-opacity: 0.6; stroke-width: 1.5 }
+.rings { fill: none; stroke: #0d5c56; stroke-width: 2.5 }
 .pointer { fill: var(--tint) }
 
 .filmstrip { display: flex; justify-content: center; gap: 2px }

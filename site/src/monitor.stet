@@ -1,6 +1,6 @@
 // One camera's screen, with its first few snapshots and its meter.
 import icons { Icon }
-import ./motion { Disc, Rate, Way }
+import ./motion { Disc, Rate, Speed, Way }
 import ./plate
 import ./playback
 import ./scene { Camera, Scene }
@@ -9,7 +9,7 @@ import ./wording
 
 const filmstrip_length: u8 = 5
 
-pub view Monitor(scene: Scene, camera: Camera, has_meter: Bool) {
+pub view Monitor(scene: Scene, camera: Camera, guess: Speed?, has_meter: Bool) {
   live rate = scene.rate(camera)
   live look = scene.look(camera)
   live snapshot = shutter.snapshot_at(playback.now, @rate)
@@ -30,12 +30,12 @@ pub view Monitor(scene: Scene, camera: Camera, has_meter: Bool) {
         d="M-118 -98 v-20 h20 M118 -98 v-20 h-20 M-118 98 v20 h20 M118 98 v20 h-20"
       />
       <path class="pointer" d="M-5 -119 h10 l-5 8 Z"/>
-      <Snapshot disc={scene.disc} rate={@rate} snapshot={@snapshot}/>
+      <Snapshot disc={scene.disc} guess={guess} rate={@rate} snapshot={@snapshot}/>
     </svg>
     <div class="filmstrip" role="img" aria-label="{filmstrip_length} snapshots in a row">
       for frame in 0..filmstrip_length {
         <svg viewBox="-120 -120 240 240">
-          <Snapshot disc={scene.disc} rate={@rate} snapshot={frame}/>
+          <Snapshot disc={scene.disc} guess={guess} rate={@rate} snapshot={frame}/>
         </svg>
       }
     </div>
@@ -51,9 +51,25 @@ pub view Monitor(scene: Scene, camera: Camera, has_meter: Bool) {
   </section>
 }
 
-view Snapshot(disc: Disc, rate: Rate, snapshot: u8) {
+view Snapshot(disc: Disc, guess: Speed?, rate: Rate, snapshot: u8) {
   <plate.Face/>
   <plate.Pattern markings={disc.markings} degrees={plate.snapshot_degrees(disc, rate, snapshot)}/>
+  if guess is some(speed) {
+    <Rings disc={Disc { ..disc, speed }} rate={rate} snapshot={snapshot}/>
+  }
+}
+
+// Where a disc at another speed would have its markings.
+view Rings(disc: Disc, rate: Rate, snapshot: u8) {
+  <g class="rings" transform={plate.turned(plate.snapshot_degrees(disc, rate, snapshot))}>
+    for index in 0..disc.markings {
+      <circle
+        cy="-77"
+        r="13"
+        transform={plate.turned(F64(index) * plate.gap_degrees(disc.markings))}
+      />
+    }
+  </g>
 }
 
 view WayIcon(way: Way) {

@@ -4,6 +4,7 @@ import ./game
 import ./levels { Level }
 import ./question { Method, Question }
 import ./replay { Replay }
+import ./review { Review }
 import ./scene { Camera }
 import ./share { ShareButton }
 import ./speed_map { SpeedMap }
@@ -15,6 +16,7 @@ live is_over = game.attempt.is_over()
 pub view Play() {
   <Stage
     scene={@puzzle.scene}
+    guess={game.compared}
     is_secret={not @is_over}
     has_meters={game.level.has_meters() or @is_over}
   />
@@ -28,7 +30,14 @@ pub view Play() {
       if game.attempt.pick is some(pick) { <Verdict pick={pick}/> }
     </div>
     if @is_over {
-      <button class="primary" on.click={game.deal(game.level)}>
+      <Review/>
+      <button
+        class="primary"
+        on.click={
+          game.deal(game.level)
+          Window.scroll_into_view("stage")
+        }
+      >
         "Next puzzle"
         <Icon name={icons.arrow_right}/>
       </button>
@@ -38,7 +47,7 @@ pub view Play() {
   </section>
   <div class="below">
     if @is_over {
-      <Replay scene={@puzzle.scene}/>
+      <Replay scene={@puzzle.scene} guess={game.compared}/>
       <PuzzleMap cameras={Camera.all}/>
     } else {
       if game.attempt.has_hint { <PuzzleMap cameras={[Camera.a]}/> }

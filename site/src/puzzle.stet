@@ -43,6 +43,7 @@ pub fn Puzzle.answer(self) -> Speed { @scene.disc.speed }
 pub fn Puzzle.witness_against(self, speed: Speed) -> Camera? {
   claim if @choices.has(speed) { (result is none) == (speed == @answer()) }
   claim if result is some(camera) { not @scene.fits(speed, camera) }
+  claim if @choices.has(speed) and result is some(camera) { @scene.fits(speed, camera.other()) }
 
   if not @scene.fits(speed, :a) { return Camera.a }
   if not @scene.fits(speed, :b) { return Camera.b }

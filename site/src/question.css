@@ -1,5 +1,3 @@
-.choices { display: grid; gap: 0.4rem; margin: 0; padding: 0; list-style: none }
-.choices li { display: flex; gap: 0.4rem; align-items: center; margin: 0 }
 .choice span { display: grid; line-height: 1.25 }
 .choice small { color: var(--muted-foreground) }
 .crossed .choice { opacity: 0.4 }

@@ -1,5 +1,6 @@
 // The page's numbers and looks, put into words.
-import ./motion { Disc, Look, Rate, Way }
+import ./motion { Disc, Look, Rate, Speed, Way }
+import ./puzzle { Puzzle }
 
 pub table seeming(way: Way) -> Str {
   :still    => "Seems to stand still"
@@ -15,6 +16,23 @@ pub fn reading(look: Look) -> Text {
     :forward(count) => "+{markings_a_second(count)}"
     :backward(count) => "−{markings_a_second(count)}"
     :flipping => "half a gap each snapshot"
+  }
+}
+
+// Why a choice is right or wrong.
+pub fn reason(puzzle: Puzzle, speed: Speed) -> Text {
+  witness = puzzle.witness_against(speed) else return "The real speed. It fits both cameras."
+  would_show = briefly(puzzle.scene.at_speed(speed).look(witness))
+  "Fits camera {witness.other().letter}, but {witness.letter} would show {would_show}, "
+    + "not {briefly(puzzle.scene.look(witness))}."
+}
+
+fn briefly(look: Look) -> Text {
+  match look {
+    :still => "a standstill"
+    :forward(count) => "{count} forward"
+    :backward(count) => "{count} backward"
+    :flipping => "both ways at once"
   }
 }
 

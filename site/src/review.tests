@@ -1,0 +1,73 @@
+import test_tabs { BrowserTab, css, open_tab, wait }
+import ./helpers { degrees, meters, pick }
+
+with test_tabs
+
+// Three markings at 34 turns a second make 102 passes. That's 6 short of 6 × 18 for camera A, and 2
+// over 5 × 20 for camera B.
+fn answer_with(speed: Int) -> BrowserTab {
+  tab = open_tab("/?puzzle=3-7")
+  expect meters(tab) == ["−6 markings a second", "+2 markings a second"]
+  pick(tab, speed)
+  tab
+}
+
+fn compare(tab: BrowserTab, speed: Int) { tab.click(css(".choice > b", text: "{speed}")) }
+
+test "every wrong choice is explained" {
+  tab = answer_with(each(34, 14))
+  expect tab.texts(css(".choice > b")) == ["10", "14", "28", "34"]
+  expect tab.texts(css(".choice > span")) == [
+    "Fits camera A, but B would show both ways at once, not 2 forward.",
+    "Fits camera B, but A would show 6 forward, not 6 backward.",
+    "Fits camera A, but B would show 4 forward, not 2 forward.",
+    "The real speed. It fits both cameras.",
+  ]
+}
+
+test "the replay opens on the player's own mistake" {
+  tab = answer_with(28)
+  expect tab.texts(css(".choice.wrong > b")) == ["28"]
+  expect tab.texts(css(".choice.right > b")) == ["34"]
+  expect tab.texts(css(".replay h3"))
+    == ["Camera A can't tell them apart", "Camera B tells them apart"]
+  expect tab.texts(css(".replay .camera-b .guess figcaption > *"))
+    == ["If it were 28", "Makes 1 and 2/5 turns", "Seems to go forward", "84 − 4 × 20 = +4"]
+
+  // For camera A, the two discs end up just one gap apart.
+  tab.type("Moment in the replay", "1000000")
+  expect degrees(tab, ".camera-a .real .pattern") == 680.0
+  expect degrees(tab, ".camera-a .guess .pattern") == 560.0
+  expect degrees(tab, ".camera-b .real .hop .head") == 12.0
+  expect degrees(tab, ".camera-b .guess .hop .head") == 24.0
+}
+
+test "any choice can be replayed, and that doesn't change the verdict" {
+  tab = answer_with(34)
+  expect tab.texts(css(".guess b")) == ["If it were 10", "If it were 10"]
+  tab.type("Moment in the replay", "1000000")
+  compare(tab, 14)
+  expect tab.is_visible("Stop replay")
+  expect tab.texts(css(".replay h3"))
+    == ["Camera A tells them apart", "Camera B can't tell them apart"]
+  compare(tab, 34)
+  expect tab.count(css(".guess, .rings")) == 0 and tab.count(css(".real")) == 2
+  expect tab.is_visible("Yes, it's 34.")
+}
+
+test "a wrong speed's rings keep up with the markings on one screen, and slip on the other" {
+  tab = answer_with(28)
+  for _ in 0..9 {
+    wait(60ms)
+    expect degrees(tab, ".camera-a .screen .rings") == degrees(tab, ".camera-a .screen .pattern")
+
+    // At +4 against +2, the rings go twice as far, and start over at each gap of 120°.
+    twice = 2.0 * degrees(tab, ".camera-b .screen .pattern")
+    expect degrees(tab, ".camera-b .screen .rings")
+      == if twice < 120.0 { twice } else { twice - 120.0 }
+  }
+
+  expect degrees(tab, ".camera-b .filmstrip > :nth-child(2) .rings") == 24.0
+  tab.click("Next puzzle")
+  expect tab.count(css(".rings")) == 0
+}
