@@ -13,6 +13,7 @@
   --ice: #9fdcff;
   --right: #7fe3b0;
   --wrong: #ff9a9a;
+  --gold: #ffd866;
   --pen: #c2185b;
   --tint: var(--ice);
 }

@@ -14,7 +14,12 @@ table Mode | label: Str {
   lab      | "Lab"
 }
 
-var mode = if game.linked_ticket() is none { Mode.learn } else { Mode.play }
+var mode = if game.is_newcomer() { Mode.learn } else { Mode.play }
+
+fn start_playing() {
+  game.finish_lessons()
+  @mode = :play
+}
 
 view Page() {
   <div class="page dark" class.paused={playback.is_paused}>
@@ -38,7 +43,7 @@ view Page() {
     <main>
       <tabs.Panel id="modes" class="bench">
         match @mode {
-          :learn => <Learn on.finish={@mode = :play}/>
+          :learn => <Learn on.finish={start_playing()}/>
           :play => <Play/>
           :lab => <Lab/>
         }

@@ -1,20 +1,35 @@
 // The state of the puzzles' screen.
 import router
+import storage
 import ./levels { Level }
 import ./motion { Speed }
-import ./round { Round }
+import ./progress { Progress }
+import ./round { Outcome, Round }
 import ./ticket { Ticket }
 
-pub var dealt = linked_ticket() else random_ticket(:single)
+live saved = storage.slot("progress", Progress())
+pub live standing = @saved.value
+
+pub var dealt = linked_ticket() else random_ticket(@standing.first_unfinished() else :by_eye)
 pub var attempt = Round(@dealt.puzzle())
 
 // The wrong speed that's shown beside the real one, once the puzzle is answered.
 pub var compared: Speed? = none
 
+// Whether the answer to this puzzle earned its level's last star.
+pub var is_milestone = false
+
 pub live level = @dealt.level
+pub live next_level = if @is_milestone { @standing.first_unfinished() else @level } else { @level }
+
+pub fn is_newcomer() -> Bool {
+  linked_ticket() is none and not @standing.has_learned and @standing.total_stars() == 0
+}
+
+pub fn finish_lessons() { @saved.change(it => it.has_learned = true) }
 
 // The puzzle that the page's address names, if a friend has sent one.
-pub fn linked_ticket() -> Ticket? { Ticket.read(try router.query("puzzle")) }
+fn linked_ticket() -> Ticket? { Ticket.read(try router.query("puzzle")) }
 
 // Once a linked puzzle is done with, a reload shouldn't bring it back.
 fn forget_link() {
@@ -33,6 +48,7 @@ pub fn deal(chosen: Level) {
   }
 
   @compared = none
+  @is_milestone = false
   forget_link()
 }
 
@@ -43,6 +59,7 @@ pub fn open(chosen: Level) {
 
 pub fn answer(speed: Speed) {
   outcome = @attempt.answer(speed) else return
+  record(@level, outcome)
   @compared = if outcome == :missed {
     speed
   } else {
@@ -50,6 +67,14 @@ pub fn answer(speed: Speed) {
   }
 
   forget_link()
+}
+
+fn record(played: Level, outcome: Outcome) {
+  @is_milestone = @saved.change(it => {
+    was_done = it.is_done_with(played)
+    it.record(played, outcome)
+    it.is_done_with(played) and not was_done
+  })
 }
 
 pub fn compare(speed: Speed) {

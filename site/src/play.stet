@@ -1,11 +1,11 @@
 // The puzzles' screen.
 import icons { Icon }
 import ./game
-import ./levels { Level }
 import ./question { Method, Question }
 import ./replay { Replay }
 import ./review { Review }
 import ./scene { Camera }
+import ./score { LevelButtons, Milestone, Tally }
 import ./share { ShareButton }
 import ./speed_map { SpeedMap }
 import ./stage { Stage }
@@ -28,22 +28,15 @@ pub view Play() {
     </header>
     <div role="status">
       if game.attempt.pick is some(pick) { <Verdict pick={pick}/> }
+      if game.is_milestone { <Milestone/> }
     </div>
     if @is_over {
       <Review/>
-      <button
-        class="primary"
-        on.click={
-          game.deal(game.level)
-          Window.scroll_into_view("stage")
-        }
-      >
-        "Next puzzle"
-        <Icon name={icons.arrow_right}/>
-      </button>
+      <NextButton/>
     } else {
       <Question/>
     }
+    <Tally/>
   </section>
   <div class="below">
     if @is_over {
@@ -56,19 +49,21 @@ pub view Play() {
   </div>
 }
 
-view LevelButtons() {
-  <div class="steps" role="group" aria-label="Levels">
-    <span>"Level"</span>
-    for level in Level.all {
-      <button
-        aria-label="Level {level.number()}"
-        aria-pressed={level == game.level}
-        on.click={game.open(level)}
-      >
-        "{level.number()}"
-      </button>
+view NextButton() {
+  <button
+    class="primary"
+    on.click={
+      game.deal(game.next_level)
+      Window.scroll_into_view("stage")
     }
-  </div>
+  >
+    if game.next_level == game.level {
+      "Next puzzle"
+    } else {
+      "On to level {game.next_level.number()}"
+    }
+    <Icon name={icons.arrow_right}/>
+  </button>
 }
 
 view Verdict(pick: Int) {

@@ -16,6 +16,7 @@ pub view Question() {
   } else {
     <button
       class="ghost"
+      title="You can still earn the star, but your streak won't grow."
       on.click={
         game.take_hint()
         Window.focus("desk")

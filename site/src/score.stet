@@ -1,0 +1,49 @@
+// The levels, with the stars that each has earned, and the streak.
+import icons { Icon }
+import ./game
+import ./levels { Level }
+import ./progress { stars_per_level }
+
+pub view LevelButtons() {
+  <div class="steps" role="group" aria-label="Levels">
+    <span>"Level"</span>
+    for level in Level.all {
+      stars = game.standing.stars_at(level)
+      <button
+        aria-label="Level {level.number()}"
+        aria-pressed={level == game.level}
+        title="{level.title}: {stars} of {stars_per_level} stars"
+        on.click={game.open(level)}
+      >
+        "{level.number()}"
+        <span class="stars">
+          for star in 0..stars_per_level {
+            <span class="star" class.earned={star < stars}><Icon name={icons.star}/></span>
+          }
+        </span>
+      </button>
+    }
+  </div>
+}
+
+pub view Tally() {
+  <p class="tally">
+    <span>
+      "Stars " <b>"{game.standing.total_stars()} of {stars_per_level * Level.all.size}"</b>
+    </span>
+    <span>"Streak " <b>"{game.standing.streak}"</b></span>
+    <span>"Best " <b>"{game.standing.best_streak}"</b></span>
+  </p>
+}
+
+// Shown with the answer that earns a level's last star.
+pub view Milestone() {
+  <p class="milestone">
+    <Icon name={icons.sparkles}/>
+    if game.standing.first_unfinished() is none {
+      "That's every star. You'll never trust a wagon wheel again."
+    } else {
+      "Level {game.level.number()} is complete."
+    }
+  </p>
+}

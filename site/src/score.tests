@@ -1,0 +1,91 @@
+import test_tabs { BrowserTab, css, open_tab }
+import ./helpers { a_wrong_choice, deduce, open_level, pick }
+
+with test_tabs
+
+fn tally(tab: BrowserTab) -> List<Text> { tab.texts(css(".tally b")) }
+
+fn solve(tab: BrowserTab) {
+  pick(tab, deduce(tab))
+  tab.click(css(".side .primary"))
+}
+
+test "a hint holds the streak, and a miss ends it but keeps the stars" {
+  tab = open_level(2)
+  expect tally(tab) == ["0 of 18", "0", "0"]
+  solve(tab)
+  expect tally(tab) == ["1 of 18", "1", "1"]
+  tab.click("Take a hint")
+  solve(tab)
+  expect tally(tab) == ["2 of 18", "1", "1"]
+  pick(tab, a_wrong_choice(tab))
+  expect tally(tab) == ["2 of 18", "0", "1"]
+  expect tab.count(css("[aria-label='Level 2'] .earned")) == 2 and tab.count(css(".earned")) == 2
+}
+
+test "clicking the answer again, or after a miss, earns nothing" {
+  tab = open_level(1)
+  answer = deduce(tab)
+  pick(tab, a_wrong_choice(tab))
+  tab.double_click(css(".choice > b", text: "{answer}"))
+  expect tally(tab) == ["0 of 18", "0", "0"]
+}
+
+test "a level's third star leads on to the next, and a finished level can be played again" {
+  tab = open_level(1)
+  solve(tab)
+  solve(tab)
+  pick(tab, deduce(tab))
+  expect tab.is_visible("Level 1 is complete.")
+  tab.click("On to level 2")
+  expect tab.is_visible("Twins")
+
+  tab.click("Level 1")
+  pick(tab, deduce(tab))
+  expect not tab.is_visible("Level 1 is complete.") and tally(tab) == ["3 of 18", "4", "4"]
+  tab.click("Next puzzle")
+  expect tab.is_visible("One marking")
+}
+
+test "the whole game can be won" {
+  set_time_limit(120s)
+  tab = open_level(1)
+  for _ in 0..17 { solve(tab) }
+  pick(tab, deduce(tab))
+  expect tab.is_visible("That's every star. You'll never trust a wagon wheel again.")
+  expect tally(tab) == ["18 of 18", "18", "18"]
+  tab.reload()
+  expect tab.is_visible("By eye")
+}
+
+test "a player who comes back goes on from her first unfinished level" {
+  tab = open_level(1)
+  for _ in 0..4 { solve(tab) }
+  tab.reload()
+  expect tab.is_visible("Twins") and tally(tab) == ["4 of 18", "4", "4"]
+}
+
+test "finishing the lessons is remembered" {
+  tab = open_tab("/")
+  tab.click("Lesson 4")
+  tab.click("Speed 9")
+  tab.click("On to the puzzles")
+  tab.reload()
+  expect tab.is_visible("One marking")
+}
+
+test "two tabs add to the same stars" {
+  (one, other) = (open_level(1), open_level(3))
+  pick(one, deduce(one))
+  pick(other, deduce(other))
+  expect tally(one) == ["2 of 18", "2", "2"] and tally(other) == tally(one)
+}
+
+test "saved progress that makes no sense is set aside" {
+  tab = open_tab("/")
+  tab.store(:local, "progress", each("[", `{"stars":{"single":9}}`, `{"streak":5}`))
+  tab.reload()
+  tab.click("Puzzles")
+  solve(tab)
+  expect tally(tab) == ["1 of 18", "1", "1"]
+}
