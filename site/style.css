@@ -44,7 +44,7 @@ h2.title { font: 600 1.45rem/1.2 var(--font-heading); white-space: normal }
   align-items: start;
 }
 .stage { grid-area: stage; display: grid; grid-template-columns: repeat(3, minmax(0, 1fr)); gap: 0.75rem }
-.side { grid-area: side; display: grid; gap: 0.85rem; padding: 1.1rem }
+.side { grid-area: side; display: grid; grid-template-columns: minmax(0, 1fr); gap: 0.85rem; padding: 1.1rem }
 .below { grid-area: below; display: grid; grid-template-columns: minmax(0, 1fr); gap: 0.75rem }
 /* An empty live region has to stay in the page to be announced, but shouldn't leave a gap. */
 .side > [role="status"]:empty { position: absolute }
@@ -78,7 +78,8 @@ button.choice {
   background: var(--well);
   text-align: start;
 }
-button.choice:enabled:hover, button.choice[aria-pressed="true"] { border-color: var(--ice); background: #14304a }
+button.choice:enabled:hover { background: #14243a }
+button.choice:enabled[aria-pressed="true"] { border-color: var(--ice); background: #14304a }
 button.choice > b { flex: none; width: 2.1rem; font-size: 1.55rem; text-align: center }
 
 .verdict { padding: 0.7rem 0.85rem; border-radius: 10px; background: color-mix(in srgb, var(--tone) 12%, transparent) }
@@ -93,6 +94,10 @@ button.choice > b { flex: none; width: 2.1rem; font-size: 1.55rem; text-align: c
 @media (max-width: 40rem) {
   .page { padding-inline: 0.6rem }
   .panel { padding: 0.7rem }
-  .masthead h1 { font-size: 1.3rem }
+  .masthead { row-gap: 0; margin-bottom: 0.4rem }
+  .masthead hgroup { width: 100% }
+  .masthead h1 { font-size: 1.4rem }
+  .masthead p { display: none }
+  .masthead .pause { margin-inline-start: auto }
   .stage { grid-template-columns: repeat(2, minmax(0, 1fr)); gap: 0.5rem }
 }

@@ -19,6 +19,7 @@ var mode = if game.is_newcomer() { Mode.learn } else { Mode.play }
 fn start_playing() {
   game.finish_lessons()
   @mode = :play
+  Window.scroll_into_view("stage")
 }
 
 view Page() {

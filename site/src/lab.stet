@@ -14,7 +14,7 @@ pub view Lab() {
   <Stage scene={@setup}/>
   <section class="side panel">
     <h2 class="title">"Your own experiment"</h2>
-    <p>"Can you freeze both cameras at once? Or send them opposite ways?"</p>
+    <p>"Can you freeze both cameras at once? Or swap the ways that they seem to go?"</p>
     <Slider
       label="Turns a second"
       number={@setup.disc.speed}

@@ -17,6 +17,7 @@ live speeds: List<Speed> = List.filled_by(@lesson.top, index => Speed(index + 1)
 fn open(chosen: Lesson) {
   @lesson = chosen
   @speed = lessons.starting_speed
+  Window.scroll_into_view("stage")
 }
 
 pub view Learn(on.finish) {

@@ -30,7 +30,7 @@ pub fn Lesson.is_solved_by(self, speed: Speed) -> Bool {
 
 pub table Lesson.introduction(self) -> Str {
   :standstill  => "A frosted disc spins above magnets. A camera takes only snapshots of it, and misses all that happens in between."
-  :reverse     => "The disc only ever turns forward. But your eye always takes the shortest way from one snapshot to the next."
+  :reverse     => "The disc only ever turns forward, which is clockwise. But your eye always takes the shortest way from one snapshot to the next."
   :symmetry    => "Now there are three identical markings. No snapshot can show which of them is which."
   :two_cameras => "Many speeds look the same to one camera. A second camera, at another rate, is fooled by different ones."
 }

@@ -20,7 +20,7 @@ pub view Play() {
     is_secret={not @is_over}
     has_meters={game.level.has_meters() or @is_over}
   />
-  <section id="desk" class="side panel" tabindex="-1">
+  <section class="side panel" tabindex="-1">
     <LevelButtons/>
     <header>
       <h2 class="title">{game.level.title}</h2>

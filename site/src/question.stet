@@ -6,12 +6,16 @@ import ./wording
 
 pub view Question() {
   <p class="task">"Which speed explains both cameras?"</p>
+  if not game.level.has_meters() {
+    <p class="muted">"There are no meters here. The way that each picture goes is all you need."</p>
+  }
   <ul class="choices">
     for speed in game.attempt.puzzle.choices { <Choice speed={speed}/> }
   </ul>
   if game.attempt.has_hint {
     <p class="muted" role="status">
-      "The map shows what camera A allows. The rest is up to camera B."
+      "The map shows what camera A allows. The rest is up to camera B. "
+      "You can still earn the star, but your streak won't grow."
     </p>
   } else {
     <button
@@ -19,7 +23,7 @@ pub view Question() {
       title="You can still earn the star, but your streak won't grow."
       on.click={
         game.take_hint()
-        Window.focus("desk")
+        Window.scroll_into_view("speed-map")
       }
     >
       <Icon name={icons.lightbulb}/>
@@ -64,17 +68,17 @@ pub view Method() {
       <li>
         <b>"Count the markings"</b>
         "Multiply a speed by the number of markings. That many pass the pointer each second."
-        <i>"Say 13 turns × 2 markings = 26"</i>
+        <i>"Try 13 turns, with 2 markings:" <br/> "13 × 2 = 26"</i>
       </li>
       <li>
         <b>"Drop what goes unseen"</b>
         "Take away the nearest multiple of a camera's rate. What's left is the motion that it shows."
-        <i>"At 9 snapshots, 26 − 27 = −1"</i>
+        <i>"At 9 snapshots a second:" <br/> "26 − 3 × 9 = −1"</i>
       </li>
       <li>
         <b>"Check both cameras"</b>
         "Plus is forward, and minus is backward. Every wrong speed fits one camera, so try the other too."
-        <i>"At 12 snapshots, 26 − 24 = +2"</i>
+        <i>"At 12 snapshots a second:" <br/> "26 − 2 × 12 = +2"</i>
       </li>
     </ol>
   </section>

@@ -72,8 +72,9 @@ pub view Replay(scene: Scene, guess: Speed? = none) {
       <CameraReplay scene={scene} guess={guess} camera={camera} position={@position}/>
     }
     <p class="legend">
-      "The spiral follows one marking all the way. Dashes show the last snapshot, "
-      "and the red arrow is the short hop that the eye believes."
+      "The spiral follows one marking all the way. Dashes show the snapshot before, "
+      "and the red arrow is the short hop that the eye believes. "
+      "Each sum takes the markings that go unseen from all those that pass in a second."
     </p>
   </section>
 }
@@ -90,7 +91,7 @@ view CameraReplay(scene: Scene, guess: Speed?, camera: Camera, position: Share) 
       }
     </h3>
     <figure class="real">
-      <Journey title="Really {scene.disc.speed}" disc={scene.disc} rate={@rate} share={@share}/>
+      <Journey title="Real speed {scene.disc.speed}" disc={scene.disc} rate={@rate} share={@share}/>
     </figure>
     if guess is some(speed) {
       <figure class="guess">

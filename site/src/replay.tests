@@ -16,9 +16,9 @@ test "the replay fills in every turn, and ends on the second snapshot" {
   expect degrees(tab, ".replay .camera-a .hop .head") == -12.0
   expect degrees(tab, ".replay .camera-b .hop .head") == -48.0
   expect tab.texts(css(".replay .camera-a figcaption > *"))
-    == ["Really 23", "Makes 2 and 3/10 turns", "Seems to go backward", "69 − 7 × 10 = −1"]
+    == ["Real speed 23", "Makes 2 and 3/10 turns", "Seems to go backward", "69 − 7 × 10 = −1"]
   expect tab.texts(css(".replay .camera-b figcaption > *"))
-    == ["Really 23", "Makes 1 and 8/15 turns", "Seems to go backward", "69 − 5 × 15 = −6"]
+    == ["Real speed 23", "Makes 1 and 8/15 turns", "Seems to go backward", "69 − 5 × 15 = −6"]
 }
 
 test "the spiral ends where the marking does" {

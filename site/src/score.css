@@ -1,6 +1,6 @@
-.steps button { flex-direction: column; gap: 1px; width: 2.6rem; height: 2.6rem; line-height: 1.1 }
+.steps button { flex-direction: column; gap: 1px; flex: 0 1 2.6rem; min-width: 0; height: 2.6rem; line-height: 1.1 }
 .stars, .star { display: flex }
-.star :global(svg) { width: 0.68rem; height: 0.68rem; fill: #31435d; stroke: none }
+.star :global(svg) { width: 0.68rem; height: 0.68rem; fill: #ffffff30; stroke: none }
 .earned :global(svg) { fill: var(--gold) }
 
 .tally { display: flex; justify-content: space-between; padding-top: 0.7rem; border-top: 1px solid var(--line); color: var(--muted-foreground); font-size: 0.85rem }

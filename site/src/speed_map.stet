@@ -22,7 +22,7 @@ fn fitting_speeds(scene: Scene, camera: Camera, top: Speed) -> Text {
 pub view SpeedMap(scene: Scene, top: Speed, labeled: [Speed], cameras: [Camera]) {
   live rows_height = cameras.size * row_height
 
-  <section class="speed-map panel" aria-label="Speed map">
+  <section id="speed-map" class="speed-map panel" aria-label="Speed map">
     <h2>"What every speed would look like"</h2>
     <svg width="100%" height={@rows_height + 30} aria-hidden="true">
       for speed in 1..=top {
