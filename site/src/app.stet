@@ -1,6 +1,7 @@
 import icons { Icon }
 import widgets/tabs
 import widgets/toasts
+import widgets/tooltips
 import ./game
 import ./lab { Lab }
 import ./learn { Learn }
@@ -51,6 +52,7 @@ view Page() {
       </tabs.Panel>
     </main>
     <toasts.ToastList/>
+    <tooltips.Tooltips/>
   </div>
 }
 

@@ -20,7 +20,7 @@ pub view Question() {
   } else {
     <button
       class="ghost"
-      title="You can still earn the star, but your streak won't grow."
+      data-tip="You can still earn the star, but your streak won't grow."
       on.click={
         game.take_hint()
         Window.scroll_into_view("speed-map")
@@ -52,7 +52,7 @@ view Choice(speed: Speed) {
     <button
       class="ghost icon"
       aria-label="Cross out {speed}"
-      title="Cross out"
+      data-tip="Cross out"
       aria-pressed={@is_crossed}
       on.click={game.toggle_cross(speed)}
     >

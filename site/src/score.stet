@@ -12,7 +12,7 @@ pub view LevelButtons() {
       <button
         aria-label="Level {level.number()}"
         aria-pressed={level == game.level}
-        title="{level.title}: {stars} of {stars_per_level} stars"
+        data-tip="{level.title}: {stars} of {stars_per_level} stars"
         on.click={game.open(level)}
       >
         "{level.number()}"

@@ -1,4 +1,4 @@
-import test_tabs { BrowserTab, css, open_tab }
+import test_tabs { BrowserTab, css, open_tab, wait }
 import ./helpers { a_wrong_choice, deduce, open_level, pick }
 
 with test_tabs
@@ -88,4 +88,12 @@ test "saved progress that makes no sense is set aside" {
   tab.click("Puzzles")
   solve(tab)
   expect tally(tab) == ["1 of 18", "1", "1"]
+}
+
+test "a level's tooltip has its name and its stars" {
+  tab = open_level(2)
+  solve(tab)
+  tab.hover("Level 2")
+  wait(500ms)
+  expect tab.is_visible("Twins: 1 of 3 stars")
 }
