@@ -54,3 +54,11 @@ test "the answer has no favorite place among the choices" {
   fair_share = 200 / level.choice_count
   expect wins.all(count => fair_share / 2 < count < fair_share * 3 / 2)
 }
+
+test "a puzzle's real disc never hops more than a third of a gap" (level: Level, seed: Int) {
+  scene = level.deal(seed).scene
+  for rate in [scene.rate_a, scene.rate_b] {
+    ahead = jump(scene, scene.disc.speed, rate)
+    expect 3 * min(ahead, rate - ahead) <= rate
+  }
+}

@@ -39,6 +39,11 @@ pub fn Disc.drift(self, rate: Rate) -> Int {
   claim (@speed * @markings - result) % rate == 0
   claim -rate < 2 * result <= rate
 
+  // No slower motion would explain the snapshots.
+  claim every other in -rate..=rate {
+    if (@speed * @markings - other) % rate == 0 { result.abs() <= other.abs() }
+  }
+
   left_over = @passes() % rate
   if 2 * left_over > rate { left_over - rate } else { left_over }
 }

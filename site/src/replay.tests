@@ -43,6 +43,15 @@ test "the replay is as slow as it says, and both cameras watch the same disc" {
   expect (after - degrees(tab, ".replay .camera-b .pattern")).abs() < 0.02
 }
 
+test "the hop's arrow points the way that the disc seems to go" {
+  tab = open_lab(5, 1, 4, 6)
+  tab.type("Moment in the replay", "1000000")
+
+  // The head is drawn from its tip, so one that points clockwise trails off to the left.
+  expect tab.attribute(css(".camera-a .head"), "d") == "M0 -92 m3 0 l-13 -8 v16 Z"
+  expect tab.attribute(css(".camera-b .head"), "d") == "M0 -92 m-3 0 l13 -8 v16 Z"
+}
+
 test "a still picture has no hop, and a tie has one each way" {
   tab = open_lab(6, 1, 6, 4)
   tab.type("Moment in the replay", "1000000")

@@ -71,3 +71,11 @@ test "a wrong speed's rings keep up with the markings on one screen, and slip on
   tab.click("Next puzzle")
   expect tab.count(css(".rings")) == 0
 }
+
+test "the map covers the level's speeds, and labels the choices" {
+  tab = answer_with(34)
+  expect tab.texts(css(".fitting"))
+    == ["Camera A fits 4, 10, 16, 22, 28, 34", "Camera B fits 14, 34"]
+  expect tab.texts(css(".labels text")) == ["10", "14", "28", "34"]
+  expect tab.attribute(css(".labels text", text: "14"), "x") == "37.50%"
+}

@@ -38,7 +38,7 @@ test "a level's third star leads on to the next, and a finished level can be pla
   pick(tab, deduce(tab))
   expect tab.is_visible("Level 1 is complete.")
   tab.click("On to level 2")
-  expect tab.is_visible("Twins")
+  expect tab.is_visible("Twins") and tab.count(css(".milestone")) == 0
 
   tab.click("Level 1")
   pick(tab, deduce(tab))

@@ -63,5 +63,6 @@ expect turns_between(Disc { markings: 3, speed: 22 }, 8) == "2 and 3/4 turns"
 expect turns_between(Disc { markings: 3, speed: 5 }, 6) == "5/6 of a turn"
 expect turns_between(Disc { markings: 3, speed: 6 }, 6) == "1 turn"
 expect working(Disc { markings: 3, speed: 23 }, 10) == "69 − 7 × 10 = −1"
+expect briefly(:still) == "a standstill"
 expect reading(:backward(1)) == "−1 marking a second"
 expect reading(:forward(3)) == "+3 markings a second"
