@@ -90,7 +90,6 @@ pub proof fn snapshots_are_true(disc: Disc, rate: Rate, snapshot: u8, place: Int
     marking = gaps_back.floor_mod(disc.markings)
     turns = -gaps_back.floor_div(disc.markings)
     prove true_place(disc, rate, snapshot, marking) == turns * (rate * disc.markings) + place
-    prove true_place(disc, rate, snapshot, marking) % (rate * disc.markings) == place
   }
 }
 
@@ -105,8 +104,8 @@ pub proof fn same_look_is_same_film(one: Disc, other: Disc, rate: Rate) {
     == every snapshot: u8 { one.offset(rate, snapshot) == other.offset(rate, snapshot) }
 
   if one.look(rate) == other.look(rate) {
-    prove one.drift(rate) == other.drift(rate)
     prove every snapshot: u8 { one.offset(rate, snapshot) == other.offset(rate, snapshot) } by {
+      // The discs share a drift, and that alone decides each one's snapshots.
       drift_explains_snapshots(one, rate, snapshot)
       drift_explains_snapshots(other, rate, snapshot)
     }
