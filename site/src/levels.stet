@@ -23,7 +23,8 @@ pub fn Level.number(self) -> Int { Int(self) + 1 }
 // Without meters, the player has only the direction of each picture to go on.
 pub fn Level.has_meters(self) -> Bool { self != :by_eye }
 
-// The same level and seed always give the same puzzle.
+// The same level and seed always give the same puzzle. Links that have been sent depend on that,
+// and so on the order of the table's rows and lists, and of every draw from `rng` (ticket.tests).
 pub fn Level.deal(self, seed: Int) -> Puzzle {
   var rng = random.new(seed)
   var scenes = @scenes()

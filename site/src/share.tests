@@ -16,6 +16,32 @@ test "a friend who follows the link gets the same puzzle, unanswered" {
   expect (offered(friend), meters(friend)) == puzzle
 }
 
+// ticket.tests runs as native code, and this runs the JavaScript that a friend's browser gets.
+test "the page opens the puzzles that ticket.tests has recorded" {
+  (code, title, choices, answer) = each(
+    ("1-0", "One marking", "12 22 26", 12),
+    ("2-999999", "Twins", "21 26 27 36", 36),
+    ("3-8", "Trefoil", "8 14 24 34", 14),
+    ("4-999999", "Crowded rim", "10 22 24 31 40", 31),
+    ("5-8", "Snowflake", "9 16 23 27 30 38", 16),
+    ("6-0", "By eye", "8 14 23 33 38", 23),
+  )
+
+  tab = open_tab("/?puzzle={code}")
+  expect tab.is_visible(title) and tab.texts(css(".choice > b")).join(" ") == choices
+  tab.click("Copy link")
+  expect (tab.copied() else "").ends_with("/?puzzle={code}")
+  pick(tab, answer)
+  expect tab.is_visible("Yes, it's {answer}.")
+}
+
+test "a link opens the same puzzle for a player who has stars of her own" {
+  tab = open_level(2)
+  pick(tab, deduce(tab))
+  tab.visit("/?puzzle=5-8")
+  expect offered(tab) == [9, 16, 23, 27, 30, 38] and deduce(tab) == 16
+}
+
 test "a linked puzzle outlasts a reload, until it's answered or left" {
   tab = open_tab("/?puzzle=3-7")
   choices = offered(tab)

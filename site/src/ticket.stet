@@ -18,6 +18,9 @@ pub fn Ticket.read(code: Str) -> Ticket? {
   Ticket { level, seed: try Seed.of(try seed_text.to_int()) }
 }
 
+// Whichever puzzle is copied, its link names that same level and seed.
+pub proof fn code_reads_back(ticket: Ticket) { claim Ticket.read(ticket.code()) == ticket }
+
 test "a ticket's code reads back" (ticket: Ticket) { expect Ticket.read(ticket.code()) == ticket }
 
 test "a mangled code is refused" {
