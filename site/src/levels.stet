@@ -23,9 +23,58 @@ pub fn Level.number(self) -> Int { Int(self) + 1 }
 // Without meters, the player has only the direction of each picture to go on.
 pub fn Level.has_meters(self) -> Bool { self != :by_eye }
 
+// Both cameras are fooled: neither shows the markings going as they really do.
+spec fn fools_both_cameras(scene: Scene) -> Bool {
+  every camera: Camera {
+    scene.look(camera) != :forward(scene.disc.speed * scene.disc.markings)
+  }
+}
+
+// At least one camera's second snapshot differs from its first.
+spec fn has_a_moving_picture(scene: Scene) -> Bool {
+  scene.disc.offset(scene.rate_a, 1) != 0 or scene.disc.offset(scene.rate_b, 1) != 0
+}
+
+// Neither picture hops more than a third of a gap, or goes both ways.
+spec fn has_clear_directions(scene: Scene) -> Bool {
+  every camera: Camera {
+    rate = scene.rate(camera)
+    3 * scene.disc.drift(rate).abs() <= rate and scene.look(camera) != :flipping
+  }
+}
+
+// The scene has the level's markings, rates and range of speeds.
+spec fn is_within(level: Level, scene: Scene) -> Bool {
+  level.markings.has(scene.disc.markings)
+    and level.rates.has(scene.rate_a)
+    and level.rates.has(scene.rate_b)
+    and slowest_choice <= scene.disc.speed <= level.top
+}
+
+// No other speed on the level's map explains both cameras, even one that isn't offered.
+spec fn has_no_rival(level: Level, scene: Scene) -> Bool {
+  every speed in 1..=level.top { speed == scene.disc.speed or not scene.fits_both(speed) }
+}
+
+// The speed is in the level's range. If it's wrong and there are no meters, it would send one of
+// the pictures another way.
+spec fn may_be_offered(level: Level, scene: Scene, speed: Speed) -> Bool {
+  guess = scene.at_speed(speed)
+  goes_another_way = any camera: Camera { guess.look(camera).way() != scene.look(camera).way() }
+  slowest_choice <= speed <= level.top
+    and (level.has_meters() or speed == scene.disc.speed or goes_another_way)
+}
+
 // The same level and seed always give the same puzzle. Links that have been sent depend on that,
 // and so on the order of the table's rows and lists, and of every draw from `rng` (ticket.tests).
 pub fn Level.deal(self, seed: Int) -> Puzzle {
+  claim fools_both_cameras(result.scene)
+  claim has_a_moving_picture(result.scene)
+  claim has_clear_directions(result.scene)
+  claim is_within(self, result.scene) and has_no_rival(self, result.scene)
+  claim result.choices.size == @choice_count
+  claim every speed in result.choices { may_be_offered(self, result.scene, speed) }
+
   var rng = random.new(seed)
   var scenes = @scenes()
   rng.shuffle(edit scenes)
@@ -43,6 +92,8 @@ pub fn Level.deal(self, seed: Int) -> Puzzle {
 }
 
 fn Level.scenes(self) -> List<Scene> {
+  claim every scene in result { is_within(self, scene) and is_easy_to_watch(scene) }
+
   var scenes = List<Scene>()
   for markings in @markings {
     for rate_a in @rates {
@@ -61,6 +112,9 @@ fn Level.scenes(self) -> List<Scene> {
 // Both cameras are fooled, and something moves. A jump of over a third of a gap is left out, since
 // people disagree about which way it goes.
 fn is_easy_to_watch(scene: Scene) -> Bool {
+  claim result
+    == (fools_both_cameras(scene) and has_a_moving_picture(scene) and has_clear_directions(scene))
+
   Camera.all.any(camera => scene.look(camera) != :still) and Camera.all.all(camera => {
     rate = scene.rate(camera)
     drift = scene.disc.drift(rate)
@@ -71,7 +125,17 @@ fn is_easy_to_watch(scene: Scene) -> Bool {
 // Returns none if the scene has too few wrong choices, or if any other speed in the level's range
 // would explain it, even one that wouldn't be offered.
 fn Level.puzzle_for(self, scene: Scene, edit rng: Rng) -> Puzzle? {
+  proved require is_within(self, scene)
+  claim if result is some(puzzle) {
+    puzzle.scene == scene
+      and has_no_rival(self, scene)
+      and puzzle.choices.size == @choice_count
+      and every speed in puzzle.choices { may_be_offered(self, scene, speed) }
+  }
+
   for speed in 1..=@top {
+    invariant every slower in 1..speed { slower == scene.disc.speed or not scene.fits_both(slower) }
+
     if speed != scene.disc.speed and scene.fits_both(speed) { return none }
   }
 
@@ -81,12 +145,21 @@ fn Level.puzzle_for(self, scene: Scene, edit rng: Rng) -> Puzzle? {
   var choices: List<Speed> = [scene.disc.speed, try for_a.pop(), try for_b.pop()]
   var spares = for_a + for_b
   rng.shuffle(edit spares)
-  while choices.size < @choice_count { choices.push(try spares.pop()) }
+  while choices.size < @choice_count {
+    invariant choices.size <= @choice_count
+    invariant every speed in choices { may_be_offered(self, scene, speed) }
+    invariant every speed in spares { may_be_offered(self, scene, speed) }
+
+    choices.push(try spares.pop())
+  }
+
   Puzzle.of(scene, choices.sorted())
 }
 
 // The wrong speeds that would fool this camera, and which the player can rule out by the other.
 fn Level.decoys(self, scene: Scene, fooled: Camera) -> List<Speed> {
+  claim every speed in result { may_be_offered(self, scene, speed) }
+
   other = fooled.other()
   var decoys = List<Speed>()
   for speed in slowest_choice..=@top {

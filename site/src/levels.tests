@@ -30,9 +30,25 @@ test "without meters, direction alone rules out each wrong choice" (seed: Int) {
   }
 }
 
+test "both cameras are fooled by a dealt puzzle, and a picture moves" (level: Level, seed: Int) {
+  scene = level.deal(seed).scene
+  (speed, rates) = (scene.disc.speed, [scene.rate_a, scene.rate_b])
+
+  // A camera tells the truth only if the markings go less than half a gap between its snapshots.
+  expect rates.all(rate => 2 * speed * scene.disc.markings > rate)
+  expect rates.any(rate => jump(scene, speed, rate) != 0)
+}
+
+test "a scene that a camera sees truly, or in which nothing moves, is left out" {
+  // Camera B sees all 6 markings pass, and camera A sees 1 go backward.
+  expect not is_easy_to_watch(Scene { disc: Disc { markings: 1, speed: 6 }, rate_a: 7, rate_b: 20 })
+  expect not is_easy_to_watch(Scene { disc: Disc { markings: 1, speed: 30 }, rate_a: 5, rate_b: 6 })
+  expect is_easy_to_watch(Scene { disc: Disc { markings: 1, speed: 30 }, rate_a: 5, rate_b: 7 })
+}
+
 // A deal tries every scene, so this also shows that it can't run out.
-test "every level has plenty of scenes that make a puzzle" {
-  var rng = random.new(1)
+test "every level has plenty of scenes that make a puzzle" (seed: Int) {
+  var rng = random.new(seed)
   for level in Level.all {
     var count = 0
     for scene in level.scenes() {
