@@ -1,5 +1,5 @@
 // A scene and the speeds that are offered for it. Only `Puzzle.of` can make one.
-import ./motion { Disc, Speed }
+import ./motion { Disc, Rate, Speed }
 import ./scene { Camera, Scene }
 
 pub type Puzzle { pub readonly scene: Scene, pub readonly choices: List<Speed> }
@@ -48,6 +48,27 @@ pub fn Puzzle.witness_against(self, speed: Speed) -> Camera? {
   if not @scene.fits(speed, :a) { return Camera.a }
   if not @scene.fits(speed, :b) { return Camera.b }
   none
+}
+
+// Whether a camera at this rate takes the very same snapshots of the real disc and one at `speed`.
+spec fn films_match(real: Disc, speed: Speed, rate: Rate) -> Bool {
+  guess = Disc { markings: real.markings, speed }
+  every snapshot: u8 { guess.offset(rate, snapshot) == real.offset(rate, snapshot) }
+}
+
+// The rule as the player meets it, in snapshots. The answer matches both films, and each wrong
+// choice matches just one.
+pub proof fn films_single_out_the_answer(puzzle: Puzzle, speed: Speed) {
+  require puzzle.choices.has(speed)
+
+  spec real = puzzle.scene
+  spec matches_a = films_match(real.disc, speed, real.rate_a)
+  spec matches_b = films_match(real.disc, speed, real.rate_b)
+  claim if speed == puzzle.answer() { matches_a and matches_b } else { matches_a != matches_b }
+
+  guess = Disc { markings: real.disc.markings, speed }
+  motion.same_look_is_same_film(guess, real.disc, real.rate_a)
+  motion.same_look_is_same_film(guess, real.disc, real.rate_b)
 }
 
 // Nobody is told that she's wrong for a speed that the snapshots couldn't have ruled out.

@@ -28,6 +28,11 @@ pub fn Scene.at_speed(self, speed: Speed) -> Scene {
 
 // Whether the camera would have seen the same thing at this speed.
 pub fn Scene.fits(self, speed: Speed, camera: Camera) -> Bool {
+  // The puzzles' claims all lean on this function, so it's tied here to the bare numbers: between
+  // two snapshots, one speed has to gain a whole number of gaps on the other.
+  spec rate = if camera == :a { @rate_a } else { @rate_b }
+  claim result == ((speed - @disc.speed) * @disc.markings % rate == 0)
+
   @at_speed(speed).look(camera) == @look(camera)
 }
 

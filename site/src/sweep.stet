@@ -16,6 +16,11 @@ pub fn share_for(scene: Scene, camera: Camera, position: Share) -> Share {
   claim if position == 0 { result == 0 }
   claim if position == whole { result == whole }
 
+  // Until then, both cameras are at the same moment, to within a millionth of a wait.
+  spec slower = min(scene.rate_a, scene.rate_b)
+  claim result * slower <= position * scene.rate(camera)
+  claim result == whole or position * scene.rate(camera) < (result + 1) * slower
+
   min(whole, position * scene.rate(camera) / slower_rate(scene))
 }
 
@@ -47,5 +52,19 @@ pub fn slowdown(scene: Scene, guess: Speed?) -> Int {
 pub fn advance(scene: Scene, guess: Speed?, position: Share, microseconds: Int) -> Share {
   require 0 <= microseconds <= whole
 
+  // The replay never runs backward, or faster than `slowdown` says. A share is of the slower
+  // camera's wait, so it takes 1 ÷ rate microseconds in life.
+  claim result >= position
+  claim (result - position) * slowdown(scene, guess)
+    <= microseconds * min(scene.rate_a, scene.rate_b)
+
   min(whole, position + microseconds * slower_rate(scene) / slowdown(scene, guess))
+}
+
+// From one frame of the replay to the next, neither the real disc nor a guess turns backward.
+pub proof fn turns_only_forward(scene: Scene, camera: Camera, disc: Disc, from: Share, to: Share) {
+  require from <= to
+  claim 0
+    <= travel(disc, share_for(scene, camera, from))
+    <= travel(disc, share_for(scene, camera, to))
 }
