@@ -8,6 +8,11 @@ import ./learn { Learn }
 import ./plate
 import ./play { Play }
 import ./playback
+import ./saving
+
+// Nothing on the page takes away a star. Only these two functions save, and all that they do is
+// call a method of Progress, which has to keep what has been won.
+claim never uses Storage.set except [saving.record, saving.finish_lessons]
 
 table Mode | label: Str {
   learn    | "Learn"
@@ -18,7 +23,7 @@ table Mode | label: Str {
 var mode = if game.is_newcomer() { Mode.learn } else { Mode.play }
 
 fn start_playing() {
-  game.finish_lessons()
+  saving.finish_lessons()
   @mode = :play
   Window.scroll_into_view("stage")
 }

@@ -1,16 +1,12 @@
 // The state of the puzzles' screen.
 import router
-import storage
 import ./levels { Level }
 import ./motion { Speed }
-import ./progress { Progress }
-import ./round { Outcome, Round }
+import ./round { Round }
+import ./saving
 import ./ticket { Ticket }
 
-live saved = storage.slot("progress", Progress())
-pub live standing = @saved.value
-
-pub var dealt = linked_ticket() else random_ticket(@standing.first_unfinished() else :by_eye)
+pub var dealt = linked_ticket() else random_ticket(saving.standing.first_unfinished() else :by_eye)
 pub var attempt = Round(@dealt.puzzle())
 
 // The wrong speed that's shown beside the real one, once the puzzle is answered.
@@ -20,13 +16,16 @@ pub var compared: Speed? = none
 pub var is_milestone = false
 
 pub live level = @dealt.level
-pub live next_level = if @is_milestone { @standing.first_unfinished() else @level } else { @level }
 
-pub fn is_newcomer() -> Bool {
-  linked_ticket() is none and not @standing.has_learned and @standing.total_stars() == 0
+pub live next_level = if @is_milestone {
+  saving.standing.first_unfinished() else @level
+} else {
+  @level
 }
 
-pub fn finish_lessons() { @saved.change(it => it.has_learned = true) }
+pub fn is_newcomer() -> Bool {
+  linked_ticket() is none and not saving.standing.has_learned and saving.standing.total_stars() == 0
+}
 
 // The puzzle that the page's address names, if a friend has sent one.
 fn linked_ticket() -> Ticket? { Ticket.read(try router.query("puzzle")) }
@@ -59,7 +58,7 @@ pub fn open(chosen: Level) {
 
 pub fn answer(speed: Speed) {
   outcome = @attempt.answer(speed) else return
-  record(@level, outcome)
+  @is_milestone = saving.record(@level, outcome)
   @compared = if outcome == :missed {
     speed
   } else {
@@ -67,14 +66,6 @@ pub fn answer(speed: Speed) {
   }
 
   forget_link()
-}
-
-fn record(played: Level, outcome: Outcome) {
-  @is_milestone = @saved.change(it => {
-    was_done = it.is_done_with(played)
-    it.record(played, outcome)
-    it.is_done_with(played) and not was_done
-  })
 }
 
 pub fn compare(speed: Speed) {

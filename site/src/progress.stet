@@ -8,15 +8,35 @@ pub const stars_per_level = 3
 pub type Stars = Int where 0 <= it <= stars_per_level
 
 pub type Progress {
-  pub has_learned: Bool = false,
+  pub readonly has_learned: Bool = false,
   // These go by a level's name, so that levels can be added or reordered.
   stars: Map<Text, Stars> = Map(),
   pub readonly streak: u32 = 0,
   pub readonly best_streak: u32 = 0,
 }
   claim @streak <= @best_streak
+  claim every method { keeps_winnings(old self, self) }
 
 pub Progress is Json
+
+// Nothing that she had won has been taken away. That includes stars under a name that's no level's
+// here, which a newer version of the page may have saved.
+spec fn keeps_winnings(was: Progress, now: Progress) -> Bool {
+  now.best_streak >= was.best_streak
+    and every name, count in was.stars { now.stars.get(name) is some(kept) and kept >= count }
+}
+
+// The same, as the page shows it.
+pub proof fn shown_stars_are_kept(was: Progress, now: Progress) {
+  require keeps_winnings(was, now)
+  claim every level: Level { now.stars_at(level) >= was.stars_at(level) }
+  claim now.total_stars() >= was.total_stars()
+}
+
+// What's saved reads back, so a reload loses nothing.
+pub proof fn saved_text_reads_back(saved: Progress) {
+  claim json.try_decode<Progress>(json.encode(saved)) == saved
+}
 
 pub fn Progress.new() -> Progress { Progress {} }
 
@@ -30,15 +50,33 @@ pub fn Progress.first_unfinished(self) -> Level? {
 
 pub fn Progress.total_stars(self) -> Int { Level.all.sum(level => @stars_at(level)) }
 
-// Any right answer earns a star, but only one without a hint adds to the streak.
-pub fn Progress.record(edit self, level: Level, outcome: Outcome) {
+pub fn Progress.finish_lessons(edit self) { @has_learned = true }
+
+// Any right answer earns a star, but only one without a hint adds to the streak. Returns whether
+// this earned the level's last star.
+pub fn Progress.record(edit self, level: Level, outcome: Outcome) -> Bool {
   spec earned = if outcome == :missed { 0 } else { 1 }
   claim @stars_at(level) == min(stars_per_level, old @stars_at(level) + earned)
+  claim result == (earned == 1 and old @stars_at(level) == stars_per_level - 1)
 
   // Nothing that she has won is ever taken away.
   claim every other: Level { @stars_at(other) >= (old self).stars_at(other) }
   claim @best_streak >= old @best_streak
 
+  // No other level gains a star, and the streak follows the outcome.
+  claim every other: Level {
+    other == level or @stars_at(other) == (old self).stars_at(other)
+  }
+
+  claim @streak == match outcome {
+    :solved => min(old @streak + 1, u32.max_value())
+    :solved_with_hint => old @streak
+    :missed => 0
+  }
+
+  claim @best_streak == max(old @best_streak, @streak)
+
+  was_done = @is_done_with(level)
   match outcome {
     :solved => @streak = @streak.checked_add(1) else @streak
     :solved_with_hint => {}
@@ -49,4 +87,6 @@ pub fn Progress.record(edit self, level: Level, outcome: Outcome) {
   if outcome != :missed {
     @stars[level.name] = min(stars_per_level, @stars_at(level) + 1)
   }
+
+  @is_done_with(level) and not was_done
 }

@@ -3,12 +3,13 @@ import icons { Icon }
 import ./game
 import ./levels { Level }
 import ./progress { stars_per_level }
+import ./saving
 
 pub view LevelButtons() {
   <div class="steps" role="group" aria-label="Levels">
     <span>"Level"</span>
     for level in Level.all {
-      stars = game.standing.stars_at(level)
+      stars = saving.standing.stars_at(level)
       <button
         aria-label="Level {level.number()}"
         aria-pressed={level == game.level}
@@ -29,10 +30,10 @@ pub view LevelButtons() {
 pub view Tally() {
   <p class="tally">
     <span>
-      "Stars " <b>"{game.standing.total_stars()} of {stars_per_level * Level.all.size}"</b>
+      "Stars " <b>"{saving.standing.total_stars()} of {stars_per_level * Level.all.size}"</b>
     </span>
-    <span>"Streak " <b>"{game.standing.streak}"</b></span>
-    <span>"Best " <b>"{game.standing.best_streak}"</b></span>
+    <span>"Streak " <b>"{saving.standing.streak}"</b></span>
+    <span>"Best " <b>"{saving.standing.best_streak}"</b></span>
   </p>
 }
 
@@ -40,7 +41,7 @@ pub view Tally() {
 pub view Milestone() {
   <p class="milestone">
     <Icon name={icons.sparkles}/>
-    if game.standing.first_unfinished() is none {
+    if saving.standing.first_unfinished() is none {
       "That's every star. You'll never trust a wagon wheel again."
     } else {
       "Level {game.level.number()} is complete."

@@ -1,4 +1,4 @@
-import test_tabs { BrowserTab, css, open_tab, wait }
+import test_tabs { BrowserTab, css, open_blank_tab, open_tab, wait }
 import ./helpers { a_wrong_choice, deduce, open_level, pick }
 
 with test_tabs
@@ -79,6 +79,49 @@ test "two tabs add to the same stars" {
   pick(one, deduce(one))
   pick(other, deduce(other))
   expect tally(one) == ["2 of 18", "2", "2"] and tally(other) == tally(one)
+}
+
+// Stars are saved by the levels' names in the code, so renaming one would lose them.
+const saved_today = `{"has_learned":true,"stars":{"single":3,"twins":1,"trefoil":2,"crowd":3,"snowflake":2,"by_eye":1},"streak":4,"best_streak":7}`
+
+fn stars_shown(tab: BrowserTab) -> List<Int> {
+  List.filled_by(6, index => tab.count(css("[aria-label='Level {index + 1}'] .earned")))
+}
+
+fn come_back(saved: Str) -> BrowserTab {
+  tab = open_blank_tab()
+  tab.store(:local, "progress", saved)
+  tab.visit("/")
+  tab
+}
+
+test "stars that were saved earlier outlast a miss, the lessons, the lab and a link" {
+  tab = come_back(saved_today)
+  expect stars_shown(tab) == [3, 1, 2, 3, 2, 1] and tally(tab) == ["12 of 18", "4", "7"]
+  pick(tab, a_wrong_choice(tab))
+  for step in ["Lab", "Learn", "Lesson 4", "Speed 9", "On to the puzzles"] { tab.click(step) }
+  tab.visit("/?puzzle=1-8")
+  expect stars_shown(tab) == [3, 1, 2, 3, 2, 1] and tally(tab) == ["12 of 18", "0", "7"]
+}
+
+test "a tab that hasn't heard of another's stars doesn't save over them" {
+  tab = open_level(2)
+  tab.store(:local, "progress", saved_today, is_heard: false)
+  expect tally(tab) == ["0 of 18", "0", "0"]
+  pick(tab, deduce(tab))
+  tab.reload()
+  expect stars_shown(tab) == [3, 2, 2, 3, 2, 1] and tally(tab) == ["13 of 18", "5", "7"]
+}
+
+test "stars that were won while the storage was full are saved once there's room" {
+  tab = come_back(saved_today)
+  tab.set_storage_full(true)
+  solve(tab)
+  expect stars_shown(tab) == [3, 2, 2, 3, 2, 1]
+  tab.set_storage_full(false)
+  solve(tab)
+  tab.reload()
+  expect stars_shown(tab) == [3, 3, 2, 3, 2, 1]
 }
 
 test "saved progress that makes no sense is set aside" {
