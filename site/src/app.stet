@@ -8,11 +8,25 @@ import ./learn { Learn }
 import ./plate
 import ./play { Play }
 import ./playback
+import ./progress { Progress }
+import ./round { Receipt, Round }
 import ./saving
 
 // Nothing on the page takes away a star. Only these two functions save, and all that they do is
 // call a method of Progress, which has to keep what has been won.
 claim never uses Storage.set except [saving.record, saving.finish_lessons]
+
+// A round is recorded once. Only its answer makes a Receipt, and only recording it uses that up.
+claim never uses Receipt.cash except [saving.record]
+claim never uses Progress.record except [saving.record]
+claim never uses Round.answer except [game.end_round]
+claim never uses Round.new except [game.first_round, game.start_round]
+
+claim before saving.record(receipt) {
+  game.attempt.is_over() and receipt.level == game.attempt.ticket.level
+}
+
+claim before Progress.record(_, level, outcome) { Receipt.cash returned (level, outcome) }
 
 table Mode | label: Str {
   learn    | "Learn"

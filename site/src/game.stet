@@ -2,12 +2,11 @@
 import router
 import ./levels { Level }
 import ./motion { Speed }
-import ./round { Round }
+import ./round { Receipt, Round }
 import ./saving
 import ./ticket { Ticket }
 
-pub var dealt = linked_ticket() else random_ticket(saving.standing.first_unfinished() else :by_eye)
-pub var attempt = Round(@dealt.puzzle())
+pub var attempt = first_round()
 
 // The wrong speed that's shown beside the real one, once the puzzle is answered.
 pub var compared: Speed? = none
@@ -15,7 +14,7 @@ pub var compared: Speed? = none
 // Whether the answer to this puzzle earned its level's last star.
 pub var is_milestone = false
 
-pub live level = @dealt.level
+pub live level = @attempt.ticket.level
 
 pub live next_level = if @is_milestone {
   saving.standing.first_unfinished() else @level
@@ -39,13 +38,21 @@ fn random_ticket(chosen: Level) -> Ticket {
   Ticket { level: chosen, seed: Random.below(ticket.seed_count) }
 }
 
-pub fn deal(chosen: Level) {
-  last_scene = @attempt.puzzle.scene
-  while @attempt.puzzle.scene == last_scene {
-    @dealt = random_ticket(chosen)
-    @attempt = Round(@dealt.puzzle())
-  }
+fn first_round() -> Round {
+  Round(linked_ticket() else random_ticket(saving.standing.first_unfinished() else :by_eye))
+}
 
+fn start_round(chosen: Level) {
+  // The puzzle that has just been answered is never asked again at once.
+  claim @attempt.puzzle.scene != old @attempt.puzzle.scene
+  claim @attempt.ticket.level == chosen and not @attempt.is_over()
+
+  last_scene = @attempt.puzzle.scene
+  while @attempt.puzzle.scene == last_scene { @attempt = Round(random_ticket(chosen)) }
+}
+
+pub fn deal(chosen: Level) {
+  start_round(chosen)
   @compared = none
   @is_milestone = false
   forget_link()
@@ -56,10 +63,21 @@ pub fn open(chosen: Level) {
   if chosen != @level { deal(chosen) }
 }
 
+fn end_round(speed: Speed) -> Receipt? {
+  // There's a receipt just when this ends the round that's on the page.
+  claim (result is not none) == (not old @attempt.is_over() and @attempt.is_over())
+  claim if old @attempt.puzzle.choices.has(speed) { @attempt.is_over() }
+  claim if result is some(receipt) {
+    (receipt.outcome != :missed) == @attempt.puzzle.scene.fits_both(speed)
+  }
+
+  @attempt.answer(speed)
+}
+
 pub fn answer(speed: Speed) {
-  outcome = @attempt.answer(speed) else return
-  @is_milestone = saving.record(@level, outcome)
-  @compared = if outcome == :missed {
+  receipt = end_round(speed) else return
+  @is_milestone = saving.record(take receipt)
+  @compared = if speed != @attempt.puzzle.answer() {
     speed
   } else {
     @attempt.puzzle.choices.first_where(other => other != speed)

@@ -1,38 +1,80 @@
 // One attempt at a puzzle. It's answered once, and nothing changes after that.
+import ./levels { Level }
 import ./motion { Speed }
 import ./puzzle { Puzzle }
+import ./ticket { Ticket }
 
 pub type Outcome = solved | solved_with_hint | missed
 
+// What an answer has earned. Only `Round.answer` makes one, and it can't be copied or dropped, so
+// it's cashed exactly once.
+pub unique type Receipt { pub readonly level: Level, pub readonly outcome: Outcome } must finish
+
+pub fn Receipt.cash(take self) -> (Level, Outcome) {
+  claim result == (old @level, old @outcome)
+
+  Receipt { level, outcome } = take self
+  (level, outcome)
+}
+
 pub type Round {
+  pub readonly ticket: Ticket,
   pub readonly puzzle: Puzzle,
   pub readonly pick: Speed? = none,
   pub readonly crossed_out: List<Speed> = [],
   pub readonly has_hint: Bool = false,
 }
+  // The puzzle that's played is the one that its link opens.
+  claim @puzzle == @ticket.puzzle()
   claim if @pick is some(speed) { @puzzle.choices.has(speed) }
+  // No method swaps the puzzle, forgets a hint, or changes a round that's over.
+  claim every method {
+    @ticket == old @ticket
+      and (@has_hint or not old @has_hint)
+      and (old @pick is none or identical(self, old self))
+  }
 
-pub fn Round.new(take puzzle: Puzzle) -> Round { Round { puzzle } }
+pub fn Round.new(ticket: Ticket) -> Round {
+  claim result.ticket == ticket and result.pick is none and not result.has_hint
+
+  Round { ticket, puzzle: ticket.puzzle() }
+}
 
 pub fn Round.is_over(self) -> Bool { @pick is not none }
 
 // Returns none if the round is already over, or if that speed isn't offered.
-pub fn Round.answer(edit self, speed: Speed) -> Outcome? {
+pub fn Round.answer(edit self, speed: Speed) -> Receipt? {
   claim (result is none) == (old @is_over() or not @puzzle.choices.has(speed))
   claim if result is none { identical(self, old self) } else { @pick == speed }
   claim identical(@puzzle, old @puzzle)
 
   // The player is marked right just when her speed explains both cameras.
-  claim if result is some(outcome) { (outcome != :missed) == @puzzle.scene.fits_both(speed) }
-  claim if result == Outcome.solved { not old @has_hint }
+  claim if result is some(receipt) {
+    (receipt.outcome != :missed) == @puzzle.scene.fits_both(speed)
+  }
+
+  claim if result is some(receipt) and receipt.outcome != :missed {
+    (receipt.outcome == :solved_with_hint) == old @has_hint
+  }
+
+  claim if result is some(receipt) { receipt.level == @ticket.level }
 
   if @is_over() or not @puzzle.choices.has(speed) { return none }
   @pick = speed
-  if speed != @puzzle.answer() { return Outcome.missed }
-  if @has_hint { Outcome.solved_with_hint } else { Outcome.solved }
+  outcome: Outcome = if speed != @puzzle.answer() {
+    :missed
+  } else if @has_hint {
+    :solved_with_hint
+  } else {
+    :solved
+  }
+
+  Receipt { level: @ticket.level, outcome }
 }
 
 pub fn Round.take_hint(edit self) {
+  claim @has_hint or @is_over()
+
   if not @is_over() { @has_hint = true }
 }
 

@@ -2,9 +2,8 @@
 // change here is one call of a method of Progress, all of which are proved to keep what she has
 // won.
 import storage
-import ./levels { Level }
 import ./progress { Progress }
-import ./round { Outcome }
+import ./round { Receipt }
 
 live slot = storage.slot("progress", Progress())
 pub live standing = @slot.value
@@ -12,6 +11,7 @@ pub live standing = @slot.value
 pub fn finish_lessons() { @slot.change(it => it.finish_lessons()) }
 
 // Returns whether this earned the level's last star.
-pub fn record(level: Level, outcome: Outcome) -> Bool {
+pub fn record(take receipt: Receipt) -> Bool {
+  (level, outcome) = receipt.cash()
   @slot.change(it => it.record(level, outcome))
 }

@@ -1,3 +1,4 @@
+import random
 import test_tabs { BrowserTab, css, open_blank_tab, open_tab, wait }
 import ./helpers { a_wrong_choice, deduce, open_level, pick }
 
@@ -21,6 +22,71 @@ test "a hint holds the streak, and a miss ends it but keeps the stars" {
   pick(tab, a_wrong_choice(tab))
   expect tally(tab) == ["2 of 18", "0", "1"]
   expect tab.count(css("[aria-label='Level 2'] .earned")) == 2 and tab.count(css(".earned")) == 2
+}
+
+type Move =
+  | right
+  | wrong
+  | hint
+  | click_again
+  | next
+  | level_1
+  | level_2
+  | lab
+  | reload
+  | switch_tab
+
+// What one tab's round has come to.
+data Seat { is_over: Bool = false, has_hint: Bool = false }
+
+test "the score agrees with a plain count, whatever two tabs do" {
+  set_time_limit(120s)
+  var rng = random.new(each(1..=4))
+  tabs = [open_level(1), open_level(1)]
+  var seats = [Seat {}, Seat {}], at = 0
+  var stars = List.filled(6, 0), streak = 0, best = 0
+  for _ in 0..120 {
+    move = Move.all[rng.below(Move.all.size)]
+    tab = tabs[at]
+    level = (tab.texts(css(".steps [aria-pressed='true']"))[0].to_int() else panic("no level")) - 1
+    edit seat = seats[at]
+    match move {
+      :right | :wrong => if not seat.is_over {
+        pick(tab, if move == :right { deduce(tab) } else { a_wrong_choice(tab) })
+        seat.is_over = true
+        if move == :right { stars[level] = min(3, stars[level] + 1) }
+        streak = if move == :wrong { 0 } else if seat.has_hint { streak } else { streak + 1 }
+        best = max(best, streak)
+      }
+      :hint => if not seat.is_over and not seat.has_hint {
+        tab.click("Take a hint")
+        seat.has_hint = true
+      }
+      :click_again => if seat.is_over { tab.double_click(css(".choice.right")) }
+      :next => if seat.is_over {
+        tab.click(css(".side .primary"))
+        seat = Seat {}
+      }
+      :level_1 | :level_2 => {
+        chosen = if move == :level_1 { 0 } else { 1 }
+        tab.click("Level {chosen + 1}")
+        if chosen != level { seat = Seat {} }
+      }
+      :lab => {
+        tab.click("Lab")
+        tab.click("Puzzles")
+      }
+      :reload => {
+        tab.reload()
+        tab.click("Puzzles")
+        seat = Seat {}
+      }
+      :switch_tab => at = 1 - at
+    }
+
+    expect stars_shown(tabs[at]) == stars
+    expect tally(tabs[at]) == ["{stars.sum()} of 18", "{streak}", "{best}"]
+  }
 }
 
 test "clicking the answer again, or after a miss, earns nothing" {

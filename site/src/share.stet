@@ -7,7 +7,7 @@ import ./game
 action copy_link() {
   skip if running
 
-  link = "{window.location.origin}/?puzzle={game.dealt.code()}"
+  link = "{window.location.origin}/?puzzle={game.attempt.ticket.code()}"
   if await Clipboard.write(link) {
     toasts.show("Copied a link to this puzzle.", kind: :success)
   } else {
