@@ -1,0 +1,140 @@
+// Opens the built site in Chromium, with time stopped, so that a script can film it frame by frame.
+// A page test can't do that, since each of its steps finishes the CSS animations.
+import { spawn } from "node:child_process"
+import { once } from "node:events"
+import { mkdtemp, readFile, rm } from "node:fs/promises"
+import { createServer } from "node:http"
+import { tmpdir } from "node:os"
+import { join } from "node:path"
+
+// This runs in the page. Frames and animations move on only when `nextFrame` is called.
+function stopTime() {
+  const waiting = new Map()
+  let now = 0, lastId = 0
+  window.requestAnimationFrame = (callback) => (waiting.set(++lastId, callback), lastId)
+  window.cancelAnimationFrame = (id) => waiting.delete(id)
+  window.nextFrame = async (milliseconds) => {
+    now += milliseconds
+    for (const animation of document.getAnimations()) {
+      if (animation.playState === "running") animation.currentTime += milliseconds
+    }
+
+    const callbacks = [...waiting.values()]
+    waiting.clear()
+    for (const callback of callbacks) callback(now)
+    await new Promise((resolve) => setTimeout(resolve))
+  }
+}
+
+async function serve(site) {
+  const server = createServer(async (request, response) => {
+    const { pathname } = new URL(request.url, "http://site")
+    const body = await readFile(join(site, pathname === "/" ? "index.html" : pathname)).catch(() => null)
+    const type = { js: "text/javascript", css: "text/css" }[pathname.split(".").pop()] ?? "text/html"
+    response.writeHead(body ? 200 : 404, { "content-type": type }).end(body)
+  })
+
+  await once(server.listen(0, "127.0.0.1"), "listening")
+  return server
+}
+
+// Returns a function that sends one command of the DevTools protocol, and waits for its result.
+function connect(chromium) {
+  const [, , , commands, replies] = chromium.stdio
+  const pending = new Map()
+  let lastId = 0, unread = ""
+  replies.setEncoding("utf8").on("data", (text) => {
+    const messages = (unread + text).split("\0")
+    unread = messages.pop()
+    for (const { id, result, error } of messages.map((message) => JSON.parse(message))) {
+      if (error) pending.get(id)?.reject(new Error(error.message))
+      else pending.get(id)?.resolve(result)
+      pending.delete(id)
+    }
+  })
+
+  chromium.on("exit", () => pending.forEach(({ reject }) => reject(new Error("Chromium ended"))))
+  return (method, params, sessionId) => new Promise((resolve, reject) => {
+    pending.set(++lastId, { resolve, reject })
+    commands.write(JSON.stringify({ id: lastId, method, params, sessionId }) + "\0")
+  })
+}
+
+async function openTab(send, url, [width, height]) {
+  const { browserContextId } = await send("Target.createBrowserContext")
+  const { targetId } = await send("Target.createTarget", { url: "about:blank", browserContextId })
+  const { sessionId } = await send("Target.attachToTarget", { targetId, flatten: true })
+  const call = (method, params) => send(method, params, sessionId)
+
+  // Runs a function in the page, and returns its result.
+  async function run(code, ...values) {
+    const expression = `(${code})(...${JSON.stringify(values)})`
+    const reply = await call("Runtime.evaluate", { expression, awaitPromise: true, returnByValue: true })
+    if (reply.exceptionDetails) throw new Error(reply.exceptionDetails.exception.description)
+    return reply.result.value
+  }
+
+  await call("Page.enable")
+  await call("Page.addScriptToEvaluateOnNewDocument", { source: `(${stopTime})()` })
+  await call("Emulation.setDeviceMetricsOverride", { width, height, deviceScaleFactor: 1, mobile: false })
+  await call("Page.navigate", { url })
+  await run(async () => {
+    for (let tries = 0; !document.querySelector(".screen"); tries++) {
+      if (tries === 3000) throw new Error("the page drew no screens")
+      await new Promise((resolve) => setTimeout(resolve, 20))
+    }
+  })
+
+  await call("Animation.setPlaybackRate", { playbackRate: 0 })
+  return {
+    run,
+    nextFrame: (milliseconds) => run((milliseconds) => nextFrame(milliseconds), milliseconds),
+    click: (label) => run(async (label) => {
+      const hasLabel = (button) => (button.ariaLabel ?? button.textContent) === label
+      ;[...document.querySelectorAll("button")].find(hasLabel).click()
+      await nextFrame(0)
+    }, label),
+    slide: (label, value) => run(async (label, value) => {
+      const slider = document.querySelector(`input[aria-label="${label}"]`)
+      slider.value = value
+      slider.dispatchEvent(new Event("input", { bubbles: true }))
+      await nextFrame(0)
+    }, label, value),
+    async screenshot() {
+      const { data } = await call("Page.captureScreenshot", { optimizeForSpeed: true })
+      return Buffer.from(data, "base64")
+    },
+    close: () => send("Target.disposeBrowserContext", { browserContextId }),
+  }
+}
+
+// Calls `work` with a function that opens an address in a new tab of some size.
+export async function withBrowser(site, work) {
+  const { CHROME, CHROME_PATH, STET_NO_BROWSER_SANDBOX } = process.env
+  const profile = await mkdtemp(join(tmpdir(), "spinning-"))
+  const flags = [
+    "--headless",
+    "--remote-debugging-pipe",
+    "--disable-background-networking",
+    "--force-color-profile=srgb",
+    // Otherwise a shape's edge can be shaded differently when something near it is redrawn.
+    "--disable-partial-raster",
+    `--user-data-dir=${profile}`,
+    ...(STET_NO_BROWSER_SANDBOX === "1" ? ["--no-sandbox"] : []),
+  ]
+
+  const stdio = ["ignore", "ignore", "ignore", "pipe", "pipe"]
+  const chromium = spawn(CHROME_PATH ?? CHROME ?? "chromium", flags, { stdio })
+  const hasEnded = once(chromium, "exit")
+  const send = connect(chromium)
+  const server = await serve(site)
+  const origin = `http://127.0.0.1:${server.address().port}`
+  try {
+    return await work((address, size) => openTab(send, origin + address, size))
+  } finally {
+    chromium.kill()
+    await hasEnded
+    server.close()
+    await rm(profile, { recursive: true, force: true, maxRetries: 10 })
+  }
+}
