@@ -35,6 +35,7 @@ async function pause(tab) {
 const scenes = [
   { name: "the first lesson" },
   { name: "six markings at the highest rate", setUp: lab(22, 6, 20, 19) },
+  { name: "two busy screens side by side", size: [480, 700], setUp: lab(22, 6, 20, 20) },
   { name: "a picture that goes both ways, and a still one", setUp: lab(5, 6, 20, 3) },
   { name: "a puzzle on a phone", address: "/?puzzle=6-8", size: phone },
   { name: "a wrong answer's rings", address: "/?puzzle=5-8", setUp: (tab) => tab.click("9 turns a second") },

@@ -18,6 +18,8 @@ h2 { display: flex; gap: 0.35rem; align-items: center; color: var(--tint) }
 .meter span { color: var(--muted-foreground); font-size: 0.8rem }
 
 @media (max-width: 40rem) {
+  /* The screens are side by side here, and any larger would flicker over too much of one's sight. */
+  .screen { max-width: 10rem }
   .meter :global(svg) { display: none }
   .meter { font-size: 0.85rem; text-align: center }
 }
