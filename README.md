@@ -10,10 +10,11 @@ Any right answer earns a star, up to three for a level. One without a hint adds 
 
 It's written in Stet, whose pages are experimental. It has been tried only in Chromium. You need Node 22.15 or later.
 
-    stet run --watch    # serves it at http://127.0.0.1:8080
-    stet test           # runs the tests, some of them in Chromium
-    stet prove          # proves the claims
-    stet release        # writes the site to site/dist, to be served at the top of a site
+    stet run --watch      # serves it at http://127.0.0.1:8080
+    stet test             # runs the tests, some of them in Chromium
+    stet test --scripts   # also films the built page, and measures it for flashing
+    stet prove            # proves the claims
+    stet release          # writes the site to site/dist, to be served at the top of a site
 
 ## The rules that it keeps
 
@@ -21,34 +22,65 @@ It's written in Stet, whose pages are experimental. It has been tried only in Ch
 2. Apparent motion accounts exactly for the markings' symmetry: it's the shortest hop from a marking to any marking in the next snapshot. A hop of exactly half a gap is called "both ways", and is never a puzzle's real look.
 3. Only one offered speed fits both cameras, and each wrong one fits one of them. Neither camera is enough by itself.
 4. Snapshots replace each other without any bright flashing. The disc's face stays as it is, and only the pattern on it moves.
+5. In every puzzle, both cameras are fooled, and at least one picture moves.
+6. A link that has been sent goes on opening the same puzzle. So the rows of the table of levels, and the deal, can't change. A new level goes at the end.
+7. Nothing on the page takes away a star or lowers the best streak, and a round is recorded once.
 
 ## What's proved
 
-- A snapshot's markings are calculated to be just where the real disc's are. The apparent speed is the slowest that would give those snapshots, and two speeds get the same reading exactly when all their snapshots match. (motion.stet)
-- Every puzzle keeps rule 3, and each wrong choice differs from the real speed by the second snapshot. This is checked on every deal: the proof is that no unfair puzzle gets past the check. (puzzle.stet)
-- A round accepts one answer, and marks it right just when it fits both cameras. (round.stet)
-- A step of the clock never skips a snapshot, however slow the frame. (shutter.stet)
-- The replay's arithmetic ends on the camera's second snapshot, and its slowdown leaves no disc making more than two turns in three seconds. (sweep.stet)
-- Each lesson has exactly one solution among its speeds. (lessons.stet)
-- Recording an answer never takes away a star or lowers the best streak. (progress.stet)
-
 Rule 1's whole numbers are types.
+
+**Motion**
+
+- A snapshot's markings are calculated to be just where the real disc's are. The apparent speed is the slowest that would give those snapshots, and two speeds get the same reading exactly when all their snapshots match. (motion.stet)
+- A step of the clock never skips a snapshot, however slow the frame. (shutter.stet)
+- The replay's arithmetic turns only forward, and ends on the camera's second snapshot. It goes no faster than its slowdown says, which leaves no disc making more than two turns in three seconds. (sweep.stet)
+- Each lesson has exactly one solution among its speeds. (lessons.stet)
+
+These stop at whole numbers. Turning them into angles, and drawing those, is only tested.
+
+**Puzzles**
+
+- Every puzzle keeps rule 3. Its answer matches both cameras' snapshots, and each wrong choice matches just one camera's, and differs by the other's second snapshot. This is checked on every deal: the proof is that no unfair puzzle gets past the check. (puzzle.stet, scene.stet)
+- Every dealt puzzle keeps rule 5, and no picture in it hops more than a third of a gap. It has its level's markings, rates, speeds and number of choices. No other speed up to the level's top fits both cameras, and on the last level, direction alone rules out each wrong choice. The deal gets these by passing over the scenes that wouldn't do. That it always finds one is only tested. (levels.stet)
+- The puzzle in a round is the one that's dealt for its level and seed, and the code in its link reads back as those two. That they'll deal the same puzzle after a change to the code is only tested. (round.stet, ticket.stet)
+
+**Rounds and stars**
+
+- A round accepts one answer, and marks it right just when it fits both cameras. None of its methods changes it after that, or forgets a hint. (round.stet)
+- An answer gives one receipt, which can't be copied or dropped. Any handler that records a result has to use up a receipt, and records that receipt's outcome, at the level of the round on the page, which is over by then. A round is made only as the page opens or by a deal, and a deal never repeats the scene before it. (app.stet, game.stet)
+- Recording adds one star for a right answer, up to three, at that level alone, and moves the streak as described above. No method of the saved progress takes away a star or lowers the best streak, and its saved text reads back as it was. (progress.stet)
+- No handler or task writes to the browser's storage, except through the two functions in saving.stet. (app.stet)
+
+These stop in three places:
+
+- Each function in saving.stet makes one change, which calls one method. That's only tested, since a claim can't see into Stet's storage. So is that game.stet never goes back to an earlier round.
+- The browser can still lose stars, if its storage is cleared or damaged, or if two tabs save within a few milliseconds of each other.
+- Opening a link again starts a new round, which can earn another star, and knows nothing of an earlier hint.
+
+The claims about handlers and vars rest on Stet's model of a page, which is experimental.
 
 ## What's only tested
 
-- That a deal always finds a puzzle, that the answer has no favorite place in the list, and that direction alone settles the last level.
-- All that's drawn or written: the screens, meters, replay, chart and explanations are read back and compared with answers worked out by hand. The icons and colors have only been looked at. One test wins the whole game from the drawings alone.
-- The controls, links, saved progress, and the fit on a phone.
-- Rule 4. A test checks that no frame is blank, faded or covered. Measured once from screenshots, with six markings at 20 snapshots a second, a screen's average brightness varied by less than 0.1%. The markings themselves do jump up to 20 times a second, and the page hasn't had a photosensitivity audit.
+- Rule 6. The tests record what 5,000 links to each level open, which takes in every scene that can be dealt, and the page itself opens a link to each level. (ticket.tests, share.tests)
+- That a deal always finds a puzzle, and that the answer has no favorite place in the list. All six million links were dealt once, by hand.
+- All that's drawn or written: the screens, meters, replay, chart and explanations are read back and compared with answers worked out by hand. One test checks that forward is clockwise once the styles have been applied, and another wins the whole game from the drawings alone. The icons and colors have only been looked at.
+- The controls, the fit on a phone, and saved progress: in two tabs, with the storage full, and as earlier versions saved it.
+- Rule 4. One test checks that no frame's markup is blank, faded or covered, and another fails at any new animation, transition or filter in the project's style sheets. test/flashing.mjs films seven scenes in Chromium, for a second each, and measures their pixels:
+  - A screen changes only when a snapshot comes, and nothing changes around its pattern. Nothing at all moves on a paused page.
+  - A screen's average brightness swings by at most 1%, or 4% while a wrong speed's rings slip over the markings.
+  - At most a quarter of any 341 by 256 pixels flashes more than three times a second, which is the area that WCAG 2.3.1 allows. The markings do jump up to 20 times a second, and the most that has been measured is 21%.
+
+  It doesn't try every setting, a zoomed page or larger text, and the page hasn't had a photosensitivity audit.
 
 ## The code
 
-It's all in site/src.
+The page is all in site/src, and the script that films it is in test/.
 
 | | |
 |-|-|
 | Rules, with no vars or views | motion, scene, shutter, sweep, puzzle, levels, ticket, round, progress, lessons, wording |
-| State | playback, game |
+| State | playback, game, saving |
 | Drawings | plate, monitor, rig, stage, dial, replay, speed_map |
 | Screens and their parts | app, learn, play, question, review, score, share, lab, slider |
 

@@ -9,7 +9,7 @@ pub type Stars = Int where 0 <= it <= stars_per_level
 
 pub type Progress {
   pub readonly has_learned: Bool = false,
-  // These go by a level's name, so that levels can be added or reordered.
+  // These go by a level's name, so renaming a level would lose them.
   stars: Map<Text, Stars> = Map(),
   pub readonly streak: u32 = 0,
   pub readonly best_streak: u32 = 0,
