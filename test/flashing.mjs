@@ -35,6 +35,7 @@ async function pause(tab) {
 const scenes = [
   { name: "the first lesson" },
   { name: "six markings at the highest rate", setUp: lab(22, 6, 20, 19) },
+  { name: "the same, with the browser's text set to large", textSize: 20, setUp: lab(22, 6, 20, 19) },
   { name: "two busy screens side by side", size: [480, 700], setUp: lab(22, 6, 20, 20) },
   { name: "a picture that goes both ways, and a still one", setUp: lab(5, 6, 20, 3) },
   { name: "a puzzle on a phone", address: "/?puzzle=6-8", size: phone },
@@ -104,8 +105,8 @@ function* measure(frames, screens, size, isPaused) {
   }
 }
 
-async function check(open, { name, address = "/", size = desktop, setUp, isPaused, expected = [] }) {
-  const tab = await open(address, size)
+async function check(open, { name, address = "/", size = desktop, textSize, setUp, isPaused, expected = [] }) {
+  const tab = await open(address, size, textSize)
   await setUp?.(tab)
   const screens = await tab.run(findScreens)
   const frames = []

@@ -60,7 +60,7 @@ function connect(chromium) {
   })
 }
 
-async function openTab(send, url, [width, height]) {
+async function openTab(send, url, [width, height], textSize = 16) {
   const { browserContextId } = await send("Target.createBrowserContext")
   const { targetId } = await send("Target.createTarget", { url: "about:blank", browserContextId })
   const { sessionId } = await send("Target.attachToTarget", { targetId, flatten: true })
@@ -77,6 +77,7 @@ async function openTab(send, url, [width, height]) {
   await call("Page.enable")
   await call("Page.addScriptToEvaluateOnNewDocument", { source: `(${stopTime})()` })
   await call("Emulation.setDeviceMetricsOverride", { width, height, deviceScaleFactor: 1, mobile: false })
+  await call("Page.setFontSizes", { fontSizes: { standard: textSize } })
   await call("Page.navigate", { url })
   await run(async () => {
     for (let tries = 0; !document.querySelector(".screen"); tries++) {
@@ -108,7 +109,8 @@ async function openTab(send, url, [width, height]) {
   }
 }
 
-// Calls `work` with a function that opens an address in a new tab of some size.
+// Calls `work` with a function that opens an address in a new tab of some size. Its text size is
+// the one in the browser's settings, in pixels.
 export async function withBrowser(site, work) {
   const { CHROME, CHROME_PATH, STET_NO_BROWSER_SANDBOX } = process.env
   const profile = await mkdtemp(join(tmpdir(), "spinning-"))
@@ -130,7 +132,7 @@ export async function withBrowser(site, work) {
   const server = await serve(site)
   const origin = `http://127.0.0.1:${server.address().port}`
   try {
-    return await work((address, size) => openTab(send, origin + address, size))
+    return await work((address, size, textSize) => openTab(send, origin + address, size, textSize))
   } finally {
     chromium.kill()
     await hasEnded
