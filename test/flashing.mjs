@@ -2,7 +2,7 @@
 // Rule 4, as Chromium paints it: snapshots replace each other without any bright flashing. The
 // page repeats each second, so this films one second of each scene, and measures its pixels.
 import { withBrowser } from "./support/browser.mjs"
-import { densestShare, flashingPixels, luminances } from "./support/light.mjs"
+import { densestShare, flashingPixels, luminances, mostFlashing } from "./support/light.mjs"
 
 const framesASecond = 60
 const desktop = [1280, 800], phone = [390, 800]
@@ -88,7 +88,7 @@ function countChanges(frames, pixels) {
 // Each measure of a film, with the most that it may be.
 function* measure(frames, screens, size, isPaused) {
   const flashing = densestShare(flashingPixels(frames), size)
-  yield { kind: "area", what: "the share of an eyeful that flashes", value: flashing, most: 0.25 }
+  yield { kind: "area", what: "the share of an eyeful that flashes", value: flashing, most: mostFlashing }
   if (isPaused) {
     const value = countChanges(frames, [...frames[0].keys()])
     yield { kind: "pause", what: "the count of frames in which anything moves", value, most: 0 }

@@ -60,7 +60,7 @@ function connect(chromium) {
   })
 }
 
-async function openTab(send, url, [width, height], textSize = 16) {
+async function openTab(send, url, size, textSize = 16) {
   const { browserContextId } = await send("Target.createBrowserContext")
   const { targetId } = await send("Target.createTarget", { url: "about:blank", browserContextId })
   const { sessionId } = await send("Target.attachToTarget", { targetId, flatten: true })
@@ -74,9 +74,13 @@ async function openTab(send, url, [width, height], textSize = 16) {
     return reply.result.value
   }
 
+  function resize([width, height]) {
+    return call("Emulation.setDeviceMetricsOverride", { width, height, deviceScaleFactor: 1, mobile: false })
+  }
+
   await call("Page.enable")
   await call("Page.addScriptToEvaluateOnNewDocument", { source: `(${stopTime})()` })
-  await call("Emulation.setDeviceMetricsOverride", { width, height, deviceScaleFactor: 1, mobile: false })
+  await resize(size)
   await call("Page.setFontSizes", { fontSizes: { standard: textSize } })
   await call("Page.navigate", { url })
   await run(async () => {
@@ -89,6 +93,7 @@ async function openTab(send, url, [width, height], textSize = 16) {
   await call("Animation.setPlaybackRate", { playbackRate: 0 })
   return {
     run,
+    resize,
     nextFrame: (milliseconds) => run((milliseconds) => nextFrame(milliseconds), milliseconds),
     click: (label) => run(async (label) => {
       const hasLabel = (button) => (button.ariaLabel ?? button.textContent) === label

@@ -56,6 +56,9 @@ export function flashingPixels(frames) {
   return swings.map((count) => count > 6)
 }
 
+// The share of an eyeful that WCAG 2.3.1 allows to flash.
+export const mostFlashing = 0.25
+
 // The largest share of any 341 by 256 pixels that's marked. That's WCAG's ten degrees of sight.
 export function densestShare(marks, [width, height]) {
   const [across, down] = [341, 256], stride = width + 1
