@@ -1,4 +1,4 @@
-.dial { width: 100%; max-width: 11.5rem }
+.dial { width: 100%; max-width: 184px }
 .outline { fill: none; stroke: #1b3d63; stroke-width: 1.4; stroke-dasharray: 4 3 }
 .trail { fill: none; stroke: var(--tint); stroke-width: 2.5; stroke-linecap: round; stroke-linejoin: round }
 .tag { fill: var(--tint) }

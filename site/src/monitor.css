@@ -4,7 +4,8 @@ h2 { display: flex; gap: 0.35rem; align-items: center; color: var(--tint) }
 .rate { color: var(--muted-foreground); font-size: 0.8rem }
 .rate b { color: var(--foreground); font-size: 1.1rem }
 
-.screen { width: 100%; max-width: 13.5rem; justify-self: center }
+/* Whatever turns is capped in pixels, so that larger text can't enlarge its flicker. */
+.screen { width: 100%; max-width: 200px; justify-self: center }
 .corners { fill: none; stroke: var(--tint); stroke-opacity: 0.6; stroke-width: 1.5 }
 .rings { fill: none; stroke: #0d5c56; stroke-width: 2.5 }
 .pointer { fill: var(--tint) }
@@ -19,7 +20,7 @@ h2 { display: flex; gap: 0.35rem; align-items: center; color: var(--tint) }
 
 @media (max-width: 40rem) {
   /* The screens are side by side here, and any larger would flicker over too much of one's sight. */
-  .screen { max-width: 10rem }
+  .screen { max-width: 152px }
   .meter :global(svg) { display: none }
   .meter { font-size: 0.85rem; text-align: center }
 }

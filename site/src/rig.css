@@ -1,6 +1,6 @@
 .rig { display: grid; gap: 0.5rem; justify-items: center; align-content: space-between; border-color: transparent; background: none }
 h2 { color: var(--ice); line-height: 1.65rem }
-svg { width: 100%; max-width: 16.5rem; overflow: visible }
+svg { width: 100%; max-width: 264px; overflow: visible }
 
 .base { fill: #1b2a40; stroke: #33496a }
 .base-edge { fill: #111d2f; stroke: #263a57 }
@@ -31,6 +31,6 @@ svg { width: 100%; max-width: 16.5rem; overflow: visible }
 
 /* On a phone the disc is a strip above the cameras, which leaves room for the choices. */
 @media (max-width: 40rem) {
-  .rig { grid-area: 1 / 1 / 2 / 3; grid-template-columns: 6.5rem auto; gap: 1.25rem; justify-content: center; padding: 0 }
+  .rig { grid-area: 1 / 1 / 2 / 3; grid-template-columns: 104px auto; gap: 1.25rem; justify-content: center; padding: 0 }
   h2 { display: none }
 }
