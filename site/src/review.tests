@@ -55,6 +55,15 @@ test "any choice can be replayed, and that doesn't change the verdict" {
   expect tab.is_visible("Yes, it's 34.")
 }
 
+test "picking her own mistake replays it, after its first replay has ended" {
+  tab = answer_with(28)
+  tab.set_frame_rate(10)
+  wait(5s)
+  expect tab.is_visible("Play replay")
+  compare(tab, 28)
+  expect tab.is_visible("Stop replay")
+}
+
 test "a wrong speed's rings keep up with the markings on one screen, and slip on the other" {
   tab = answer_with(28)
   for _ in 0..9 {
