@@ -64,6 +64,22 @@ test "picking her own mistake replays it, after its first replay has ended" {
   expect tab.is_visible("Stop replay")
 }
 
+test "every pick is replayed from the start, whatever was shown before, and however far" {
+  choices = [10, 14, 28, 34]
+  tab = answer_with(each(choices))
+  moment = each("500000", "1000000")
+  for earlier in choices {
+    for speed in choices {
+      compare(tab, earlier)
+      tab.type("Moment in the replay", moment)
+      compare(tab, speed)
+      expect tab.is_visible("Stop replay") and degrees(tab, ".camera-a .real .pattern") < 10.0
+      expect tab.texts(css(".camera-a .guess b"))
+        == if speed == 34 { [] } else { ["If it were {speed}"] }
+    }
+  }
+}
+
 test "a wrong speed's rings keep up with the markings on one screen, and slip on the other" {
   tab = answer_with(28)
   for _ in 0..9 {
