@@ -11,6 +11,9 @@ pub var attempt = first_round()
 // The wrong speed that's shown beside the real one, once the puzzle is answered.
 pub var compared: Speed? = none
 
+// Each pick starts the replay afresh, even if its speed is the one that's already shown.
+pub var pick_count = 0
+
 // Whether the answer to this puzzle earned its level's last star.
 pub var is_milestone = false
 
@@ -88,6 +91,7 @@ pub fn answer(speed: Speed) {
 
 pub fn compare(speed: Speed) {
   @compared = if speed == @attempt.puzzle.answer() { none } else { speed }
+  @pick_count += 1
 }
 
 pub fn take_hint() { @attempt.take_hint() }

@@ -40,7 +40,7 @@ pub view Play() {
   </section>
   <div class="below">
     if @is_over {
-      <Replay scene={@puzzle.scene} guess={game.compared}/>
+      <Replay key={game.pick_count} scene={@puzzle.scene} guess={game.compared}/>
       <PuzzleMap cameras={Camera.all}/>
     } else {
       if game.attempt.has_hint { <PuzzleMap cameras={[Camera.a]}/> }
