@@ -104,3 +104,13 @@ test "the map covers the level's speeds, and labels the choices" {
   expect tab.texts(css(".labels text")) == ["10", "14", "28", "34"]
   expect tab.attribute(css(".labels text", text: "14"), "x") == "37.50%"
 }
+
+// Camera A stands still at both 33 and 21. Camera B goes forward at 33, and 21 sends 63 markings
+// past it, which is as near to 4 × 14 as to 5 × 14. Only that tie rules 21 out.
+test "a wrong speed that goes both ways is never worked out as going forward" {
+  tab = open_tab("/?puzzle=6-4")
+  expect tab.has_text(css(".method"), "If two are equally near, it's a tie, and it goes both ways.")
+  pick(tab, 21)
+  expect tab.texts(css(".replay .camera-b .guess figcaption > span"))
+    == ["Makes 1 and 1/2 turns", "Seems to go both ways", "63 − 4 × 14 = 7, a tie"]
+}
