@@ -72,7 +72,8 @@ pub view Method() {
       </li>
       <li>
         <b>"Drop what goes unseen"</b>
-        "Take away the nearest multiple of a camera's rate. What's left is the motion that it shows."
+        "Take away the nearest multiple of a camera's rate. What's left is the motion that it shows. "
+        "If two are equally near, it's a tie, and it goes both ways."
         <i>"At 9 snapshots a second:" <br/> "26 − 3 × 9 = −1"</i>
       </li>
       <li>

@@ -52,11 +52,14 @@ pub fn turns_between(disc: Disc, rate: Rate) -> Text {
 // The sum that leads from the markings that really pass to those that seem to.
 pub fn working(disc: Disc, rate: Rate) -> Text {
   drift = disc.drift(rate)
-  "{disc.passes()} − {(disc.passes() - drift) / rate} × {rate} = {signed(drift)}"
-}
+  left_over = match disc.look(rate) {
+    :still => "0"
+    :forward(count) => "+{count}"
+    :backward(count) => "−{count}"
+    :flipping => "{drift}, a tie"
+  }
 
-pub fn signed(number: Int) -> Text {
-  if number > 0 { "+{number}" } else if number < 0 { "−{-number}" } else { "0" }
+  "{disc.passes()} − {(disc.passes() - drift) / rate} × {rate} = {left_over}"
 }
 
 expect turns_between(Disc { markings: 3, speed: 22 }, 8) == "2 and 3/4 turns"
