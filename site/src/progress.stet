@@ -50,7 +50,12 @@ pub fn Progress.first_unfinished(self) -> Level? {
 
 pub fn Progress.total_stars(self) -> Int { Level.all.sum(level => @stars_at(level)) }
 
-pub fn Progress.finish_lessons(edit self) { @has_learned = true }
+pub fn Progress.finish_lessons(edit self) {
+  // It wins nothing, and doesn't cost her the streak.
+  claim identical(self, Progress { ..old self, has_learned: true })
+
+  @has_learned = true
+}
 
 // Any right answer earns a star, but only one without a hint adds to the streak. Returns whether
 // this earned the level's last star.
@@ -75,6 +80,7 @@ pub fn Progress.record(edit self, level: Level, outcome: Outcome) -> Bool {
   }
 
   claim @best_streak == max(old @best_streak, @streak)
+  claim @has_learned == old @has_learned
 
   was_done = @is_done_with(level)
   match outcome {

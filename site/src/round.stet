@@ -74,12 +74,16 @@ pub fn Round.answer(edit self, speed: Speed) -> Receipt? {
 
 pub fn Round.take_hint(edit self) {
   claim @has_hint or @is_over()
+  claim @pick == old @pick
 
   if not @is_over() { @has_hint = true }
 }
 
 // Crossing out is only the player's own note, and she can take it back.
 pub fn Round.toggle_cross(edit self, speed: Speed) {
+  // It's neither an answer nor a hint.
+  claim @pick == old @pick and @has_hint == old @has_hint
+
   if @is_over() { return }
   if @crossed_out.has(speed) {
     @crossed_out.retain(other => other != speed)

@@ -58,6 +58,11 @@ pub fn advance(scene: Scene, guess: Speed?, position: Share, microseconds: Int) 
   claim (result - position) * slowdown(scene, guess)
     <= microseconds * min(scene.rate_a, scene.rate_b)
 
+  // Nor does it lag by a whole share, or stall before the end.
+  claim result == whole
+    or microseconds * min(scene.rate_a, scene.rate_b)
+      < (result - position + 1) * slowdown(scene, guess)
+
   min(whole, position + microseconds * slower_rate(scene) / slowdown(scene, guess))
 }
 
