@@ -38,6 +38,17 @@ test "each screen steps at its own rate, the way that its meter says" {
   expect watch(tab, "camera-b") == [0.0, 75.0, 30.0, 105.0, 60.0, 15.0, 90.0, 45.0, 0.0]
 }
 
+// Every other snapshot would be filming at 10 a second, at which this disc seems to go backward.
+test "a screen that stutters falls behind, and skips no snapshot" {
+  tab = open_lab(8, 1, 20, 20)
+  frame_rate = each(10, 5)
+  tab.set_frame_rate(frame_rate)
+  for angle in [144.0, 288.0, 72.0, 216.0, 0.0] {
+    wait(1s / frame_rate)  // Shorter waits would draw frames in between.
+    expect degrees(tab, ".camera-a .screen .pattern") == angle
+  }
+}
+
 test "a disc that seems to stand still is the very same drawing throughout" {
   expect watch(open_lab(4, 3, 12, 8), "camera-a") == [0.0]
 }

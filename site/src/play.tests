@@ -1,4 +1,4 @@
-import test_tabs { css }
+import test_tabs { css, open_tab }
 import ./helpers { a_wrong_choice, deduce, fitting, meters, offered, open_level, pick }
 
 with test_tabs
@@ -69,6 +69,23 @@ test "the last level's meters come on only with the answer" {
   expect meters(tab) == ["Which way does it go?", "Which way does it go?"]
   pick(tab, deduce(tab))
   expect meters(tab).all(reading => reading.ends_with(" a second"))
+}
+
+// Opening the link again would give the same puzzle, so only the hint and the cross can tell.
+test "a linked round keeps its hint and its crosses through every press but a deal" {
+  tab = open_tab("/?puzzle=3-7")
+  tab.click("Take a hint")
+  tab.click("Cross out 10")
+  for step in [
+    "Level 3", "Pause", "Resume", "Copy link", "Lab", "Puzzles",
+    "Learn", "Lesson 4", "Speed 9", "On to the puzzles",
+  ] {
+    tab.click(step)
+  }
+
+  expect tab.texts(css(".crossed b")) == ["10"]
+  pick(tab, 34)
+  expect tab.texts(css(".tally b")) == ["1 of 18", "0", "0"]
 }
 
 test "a puzzle outlasts a visit to the lab, and a press of its own level" {
