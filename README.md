@@ -3,7 +3,7 @@
 A frosted disc spins above magnets, too fast to follow. Two cameras take snapshots of it at different rates, so its markings seem to creep, stand still or run backward, as wagon wheels do in films. Find the one speed that explains both.
 
 - **Learn** has four slow lessons, in which you set the speed yourself.
-- **Puzzles** has six levels of three stars each. Pick a speed, and cross out others as you go. A slow replay then fills in the turns between two snapshots, and runs any wrong choice beside the real speed. A hint shows what camera A allows. The last level has no meters. "Copy link" sends a puzzle to a friend.
+- **Puzzles** has six levels of three stars each. Pick a speed, and cross out others as you go. A slow replay then fills in the turns between two snapshots, and runs any wrong choice beside the real speed, from the start each time that it's picked. A hint shows what camera A allows. The last level has no meters. "Copy link" sends a puzzle to a friend.
 - **Lab** lets you set the speed, the markings and both cameras.
 
 Any right answer earns a star, up to three for a level. One without a hint adds to your streak, and a wrong one ends it. The browser keeps both. Pause stops the motion, and the page starts paused if your device asks for reduced motion. Each camera's filmstrip is enough to play from then.
@@ -12,16 +12,26 @@ It's written in Stet, whose pages are experimental. It has been tried only in Ch
 
     stet run --watch      # serves it at http://127.0.0.1:8080
     stet test             # runs the tests, some of them in Chromium
-    stet test --scripts   # also films the built page, and measures it for flashing
+    stet test --scripts   # also films and measures the built page, for flashing
     stet prove            # proves the claims
     stet release          # writes the site to site/dist, to be served at the top of a site
+
+## Questions for the owner
+
+The spec doesn't settle these.
+
+1. **Does rule 4 have to hold on a zoomed page?** Zoom enlarges the flicker with everything else. At 200%, with six markings at the highest rates, 37% of 341 by 256 of the display's pixels flashes, where the page otherwise keeps under 25%. A page can't reliably tell zoom from a sharp display. It could instead start paused for everyone, or have fainter markings.
+2. **Should a link count more than once?** Opening one again, or reloading before the answer, starts a new round. So one link can earn all of its level's stars and any streak, and a hint can be taken and then forgotten. The page could instead remember the links that it has seen, or give nothing for a linked puzzle.
+3. **Should damaged progress be rescued?** If any part of the saved text makes no sense, the player starts with no stars, and isn't told. The page could instead keep the parts that it can read, and say so.
+4. **Should the pictures be needed?** In every puzzle, the answer is the one choice that looks the same as each of the others to one camera or the other. So it can be worked out from the rates, the markings and the choices alone. Preventing that would take other deals, and so new levels (rule 6).
+5. **Should Resume restart a replay that Pause has stopped?** Today that waits for "Play replay".
 
 ## The rules that it keeps
 
 1. Speeds and snapshot rates are whole numbers. The disc always turns clockwise.
-2. Apparent motion accounts exactly for the markings' symmetry: it's the shortest hop from a marking to any marking in the next snapshot. A hop of exactly half a gap is called "both ways", and is never a puzzle's real look.
+2. Apparent motion accounts exactly for the markings' symmetry: it's the shortest hop from a marking to any marking in the next snapshot. A hop of exactly half a gap is a tie, which goes "both ways" and has no sign. It's never a puzzle's real look.
 3. Only one offered speed fits both cameras, and each wrong one fits one of them. Neither camera is enough by itself.
-4. Snapshots replace each other without any bright flashing. The disc's face stays as it is, and only the pattern on it moves.
+4. Snapshots replace each other without any bright flashing. The disc's face stays as it is, and only the pattern on it moves. A turning drawing has a largest size, whatever the size of the text.
 5. In every puzzle, both cameras are fooled, and at least one picture moves.
 6. A link that has been sent goes on opening the same puzzle. So the rows of the table of levels, and the deal, can't change. A new level goes at the end.
 7. Nothing on the page takes away a star or lowers the best streak, and a round is recorded once.
@@ -33,8 +43,8 @@ Rule 1's whole numbers are types.
 **Motion**
 
 - A snapshot's markings are calculated to be just where the real disc's are. The apparent speed is the slowest that would give those snapshots, and two speeds get the same reading exactly when all their snapshots match. (motion.stet)
-- A step of the clock never skips a snapshot, however slow the frame. (shutter.stet)
-- The replay's arithmetic turns only forward, and ends on the camera's second snapshot. It goes no faster than its slowdown says, which leaves no disc making more than two turns in three seconds. (sweep.stet)
+- A step of the clock never skips a snapshot, however slow the frame. That the page's clock takes only such steps is tested. (shutter.stet)
+- The replay's arithmetic turns only forward, and ends on the camera's second snapshot. It goes at the pace that its slowdown says, rounded down, which leaves no disc making more than two turns in three seconds. (sweep.stet)
 - Each lesson has exactly one solution among its speeds. (lessons.stet)
 
 These stop at whole numbers. Turning them into angles, and drawing those, is only tested.
@@ -47,16 +57,16 @@ These stop at whole numbers. Turning them into angles, and drawing those, is onl
 
 **Rounds and stars**
 
-- A round accepts one answer, and marks it right just when it fits both cameras. None of its methods changes it after that, or forgets a hint. (round.stet)
-- An answer gives one receipt, which can't be copied or dropped. Any handler that records a result has to use up a receipt, and records that receipt's outcome, at the level of the round on the page, which is over by then. A round is made only as the page opens or by a deal, and a deal never repeats the scene before it. (app.stet, game.stet)
-- Recording adds one star for a right answer, up to three, at that level alone, and moves the streak as described above. No method of the saved progress takes away a star or lowers the best streak, and its saved text reads back as it was. (progress.stet)
+- A round accepts one answer, and marks it right just when it fits both cameras. None of its methods changes it after that, or forgets a hint. Crossing out is neither an answer nor a hint. (round.stet)
+- An answer gives one receipt, which can't be copied or dropped. Any handler that records a result has to use up a receipt, and records that receipt's outcome, at the level of the round on the page, which is over by then. Only two functions make a round, one for the page's opening and one for a deal, and a deal never repeats the scene before it. (app.stet, game.stet)
+- Recording adds one star for a right answer, up to three, at that level alone, and moves the streak as described above. Finishing the lessons changes neither. No method of the saved progress takes away a star or lowers the best streak, and its saved text reads back as it was. (progress.stet)
 - No handler or task writes to the browser's storage, except through the two functions in saving.stet. (app.stet)
 
 These stop in three places:
 
-- Each function in saving.stet makes one change, which calls one method. That's only tested, since a claim can't see into Stet's storage. So is that game.stet never goes back to an earlier round.
+- Each function in saving.stet makes one change, which calls one method. That's only tested, since a claim can't see into Stet's storage. So is that game.stet never goes back to an earlier round, or makes the opening one again.
 - The browser can still lose stars, if its storage is cleared or damaged, or if two tabs save within a few milliseconds of each other.
-- Opening a link again starts a new round, which can earn another star, and knows nothing of an earlier hint.
+- Opening a link again starts a new round, which can earn another star, and knows nothing of an earlier hint (question 2).
 
 The claims about handlers and vars rest on Stet's model of a page, which is experimental.
 
@@ -64,18 +74,18 @@ The claims about handlers and vars rest on Stet's model of a page, which is expe
 
 - Rule 6. The tests record what 5,000 links to each level open, which takes in every scene that can be dealt, and the page itself opens a link to each level. (ticket.tests, share.tests)
 - That a deal always finds a puzzle, and that the answer has no favorite place in the list. All six million links were dealt once, by hand.
-- All that's drawn or written: the screens, meters, replay, chart and explanations are read back and compared with answers worked out by hand. One test checks that forward is clockwise once the styles have been applied, and another wins the whole game from the drawings alone. The icons and colors have only been looked at.
+- All that's drawn or written: the screens, meters, replay, chart and explanations are read back and compared with answers worked out by hand, and every sum that the replay can write is checked. One test checks that forward is clockwise once the styles have been applied, and another wins the whole game from the drawings alone. The icons and colors have only been looked at.
 - The controls, the fit on a phone, and saved progress: in two tabs, with the storage full, and as earlier versions saved it.
-- Rule 4. One test checks that no frame's markup is blank, faded or covered, and another fails at any new animation, transition or filter in the project's style sheets. test/flashing.mjs films seven scenes in Chromium, for a second each, and measures their pixels:
+- Rule 4. One test checks that no frame's markup is blank, faded or covered, and another fails at any new animation, transition or filter in the project's style sheets. test/flashing.mjs films eight scenes in Chromium, for a second each, and measures their pixels:
   - A screen changes only when a snapshot comes, and nothing changes around its pattern. Nothing at all moves on a paused page.
   - A screen's average brightness swings by at most 1%, or 4% while a wrong speed's rings slip over the markings.
-  - At most a quarter of any 341 by 256 pixels flashes more than three times a second, which is the area that WCAG 2.3.1 allows. The markings do jump up to 20 times a second, and the most that has been measured is 21%.
+  - At most a quarter of any 341 by 256 pixels flashes more than three times a second, which is the area that WCAG 2.3.1 allows. The markings do jump up to 20 times a second, and the most that has been measured is 19%.
 
-  It doesn't try every setting, a zoomed page or larger text, and the page hasn't had a photosensitivity audit.
+  For the settings that aren't filmed, test/moving_area.mjs measures every pixel that a turning marking or ring can reach, in windows from 360 to 2,000 pixels wide and at each of Chromium's five text sizes. That also stays within the quarter. A zoomed page doesn't (question 1), and the page hasn't had a photosensitivity audit.
 
 ## The code
 
-The page is all in site/src, and the script that films it is in test/.
+The page is all in site/src, and the scripts that film and measure it are in test/.
 
 | | |
 |-|-|
