@@ -2,25 +2,15 @@
 // Rule 4, as Chromium paints it: snapshots replace each other without any bright flashing. The
 // page repeats each second, so this films one second of each scene, and measures its pixels.
 import { withBrowser } from "./support/browser.mjs"
-import { densestShare, flashingPixels, luminances, mostFlashing } from "./support/light.mjs"
+import { film, findScreens, lab, pixelsOf } from "./support/film.mjs"
+import { densestShare, flashingPixels, mostFlashing } from "./support/light.mjs"
 
 const framesASecond = 60
 const desktop = [1280, 800], phone = [390, 800]
 
-// A screen is 240 units across, and its pattern and rings stay within this many of its middle.
-const patternReach = 94
-
 // How far a screen's average brightness may swing. A ring that slips over a dark marking darkens
 // nothing, and six rings cover 4% of the disc, so a screen that has rings is allowed that much.
 const mostSwing = 0.01, mostSwingWithRings = 0.04
-
-const lab = (speed, markings, rateA, rateB) => async (tab) => {
-  await tab.click("Lab")
-  await tab.slide("Turns a second", speed)
-  await tab.slide("Markings", markings)
-  await tab.slide("Camera A's snapshots a second", rateA)
-  await tab.slide("Camera B's snapshots a second", rateB)
-}
 
 const addStyle = (css) => (tab) => tab.run((css) => {
   document.head.append(Object.assign(document.createElement("style"), { textContent: css }))
@@ -56,30 +46,6 @@ const scenes = [
   },
 ]
 
-function findScreens() {
-  return [...document.querySelectorAll(".monitor")].map((monitor) => ({
-    name: monitor.ariaLabel,
-    rate: Number(monitor.querySelector(".rate b").textContent),
-    hasRings: monitor.querySelector(".rings") !== null,
-    box: monitor.querySelector(".screen").getBoundingClientRect().toJSON(),
-  }))
-}
-
-// The places in a frame of all of a screen's pixels, and of those that its pattern never reaches.
-function pixelsOf({ left, top, right, bottom }, [width, height]) {
-  if (top < 0 || bottom > height) throw new Error("a screen is out of the window")
-  const all = [], outer = []
-  for (let y = Math.ceil(top); y < Math.floor(bottom); y++) {
-    for (let x = Math.ceil(left); x < Math.floor(right); x++) {
-      const distance = Math.hypot(x + 0.5 - (left + right) / 2, y + 0.5 - (top + bottom) / 2)
-      all.push(y * width + x)
-      if (distance * 240 / (right - left) > patternReach) outer.push(y * width + x)
-    }
-  }
-
-  return { all, outer }
-}
-
 // How many frames differ from the one before, in any of these pixels.
 function countChanges(frames, pixels) {
   return frames.slice(1).filter((frame, i) => pixels.some((at) => frame[at] !== frames[i][at])).length
@@ -106,15 +72,10 @@ function* measure(frames, screens, size, isPaused) {
 }
 
 async function check(open, { name, address = "/", size = desktop, textSize, setUp, isPaused, expected = [] }) {
-  const tab = await open(address, size, textSize)
+  const tab = await open(address, size, { textSize })
   await setUp?.(tab)
   const screens = await tab.run(findScreens)
-  const frames = []
-  for (let count = 0; count <= framesASecond; count++) {
-    await tab.nextFrame(1000 / framesASecond)
-    frames.push(luminances(await tab.screenshot()))
-  }
-
+  const frames = await film(tab, framesASecond)
   await tab.close()
 
   // A film in which the snapshots never came would pass every measure.

@@ -55,7 +55,7 @@ function shareThatMoves(sweeps, width) {
 }
 
 async function check(open, { name, address, count, setUp }, textSize) {
-  const tab = await open(address, [widest, 800], textSize)
+  const tab = await open(address, [widest, 800], { textSize })
   await setUp(tab)
   let worst = { share: 0 }
   for (let width = narrowest; width <= widest; width += widthStep) {

@@ -60,7 +60,7 @@ function connect(chromium) {
   })
 }
 
-async function openTab(send, url, size, textSize = 16) {
+async function openTab(send, url, size, { textSize = 16, zoom = 1 } = {}) {
   const { browserContextId } = await send("Target.createBrowserContext")
   const { targetId } = await send("Target.createTarget", { url: "about:blank", browserContextId })
   const { sessionId } = await send("Target.attachToTarget", { targetId, flatten: true })
@@ -74,8 +74,10 @@ async function openTab(send, url, size, textSize = 16) {
     return reply.result.value
   }
 
-  function resize([width, height]) {
-    return call("Emulation.setDeviceMetricsOverride", { width, height, deviceScaleFactor: 1, mobile: false })
+  // Zooming lays the page out in a window that's so many times smaller, and enlarges each pixel.
+  function resize(size) {
+    const [width, height] = size.map((length) => length / zoom)
+    return call("Emulation.setDeviceMetricsOverride", { width, height, deviceScaleFactor: zoom, mobile: false })
   }
 
   await call("Page.enable")
@@ -114,8 +116,8 @@ async function openTab(send, url, size, textSize = 16) {
   }
 }
 
-// Calls `work` with a function that opens an address in a new tab of some size. Its text size is
-// the one in the browser's settings, in pixels.
+// Calls `work` with a function that opens an address in a new tab, whose size is in the display's
+// pixels. Its settings are the browser's `textSize`, in pixels, and its `zoom`, where 2 is 200%.
 export async function withBrowser(site, work) {
   const { CHROME, CHROME_PATH, STET_NO_BROWSER_SANDBOX } = process.env
   const profile = await mkdtemp(join(tmpdir(), "spinning-"))
@@ -137,7 +139,7 @@ export async function withBrowser(site, work) {
   const server = await serve(site)
   const origin = `http://127.0.0.1:${server.address().port}`
   try {
-    return await work((address, size, textSize) => openTab(send, origin + address, size, textSize))
+    return await work((address, size, settings) => openTab(send, origin + address, size, settings))
   } finally {
     chromium.kill()
     await hasEnded
