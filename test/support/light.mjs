@@ -35,8 +35,10 @@ export function luminances(png) {
   return light
 }
 
-// Marks the pixels that flash more than three times in these frames. As in WCAG 2.3.1, a flash is
-// a pair of opposite swings, each of a tenth of white.
+// As in WCAG 2.3.1, a flash is a pair of opposite swings, each of a tenth of white.
+export const flashSwing = 0.1
+
+// Marks the pixels that flash more than three times in these frames.
 export function flashingPixels(frames) {
   const [darkest, brightest] = [frames[0].slice(), frames[0].slice()]
   const lastWay = new Int8Array(darkest.length), swings = new Uint8Array(darkest.length)
@@ -45,7 +47,7 @@ export function flashingPixels(frames) {
       const light = frame[i]
       if (light < darkest[i]) darkest[i] = light
       if (light > brightest[i]) brightest[i] = light
-      const way = light - darkest[i] >= 0.1 ? 1 : brightest[i] - light >= 0.1 ? -1 : 0
+      const way = light - darkest[i] >= flashSwing ? 1 : brightest[i] - light >= flashSwing ? -1 : 0
       if (way === 0) continue
       if (way !== lastWay[i]) swings[i]++
       lastWay[i] = way
