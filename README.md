@@ -20,7 +20,6 @@ It's written in Stet, whose pages are experimental. It has been tried only in Ch
 
 The spec doesn't settle these.
 
-1. **Does rule 4 have to hold on a zoomed page?** Zoom enlarges the flicker with everything else. At 200%, with six markings at the highest rates, 37% of 341 by 256 of the display's pixels flashes, where the page otherwise keeps under 25%. A page can't reliably tell zoom from a sharp display. It could instead start paused for everyone, or have fainter markings.
 2. **Should a link count more than once?** Opening one again, or reloading before the answer, starts a new round. So one link can earn all of its level's stars and any streak, and a hint can be taken and then forgotten. The page could instead remember the links that it has seen, or give nothing for a linked puzzle.
 3. **Should damaged progress be rescued?** If any part of the saved text makes no sense, the player starts with no stars, and isn't told. The page could instead keep the parts that it can read, and say so.
 4. **Should the pictures be needed?** In every puzzle, the answer is the one choice that looks the same as each of the others to one camera or the other. So it can be worked out from the rates, the markings and the choices alone. Preventing that would take other deals, and so new levels (rule 6).
@@ -31,7 +30,7 @@ The spec doesn't settle these.
 1. Speeds and snapshot rates are whole numbers. The disc always turns clockwise.
 2. Apparent motion accounts exactly for the markings' symmetry: it's the shortest hop from a marking to any marking in the next snapshot. A hop of exactly half a gap is a tie, which goes "both ways" and has no sign. It's never a puzzle's real look.
 3. Only one offered speed fits both cameras, and each wrong one fits one of them. Neither camera is enough by itself.
-4. Snapshots replace each other without any bright flashing. The disc's face stays as it is, and only the pattern on it moves. A turning drawing has a largest size, whatever the size of the text.
+4. Snapshots replace each other without any bright flashing, at any setting, text size or zoom up to 400%. The disc's face stays as it is, and only the pattern on it moves. The face is dark, and the markings and rings that turn on it are less than a tenth of white brighter, which is too little to count as a flash. A turning drawing has a largest size, whatever the size of the text.
 5. In every puzzle, both cameras are fooled, and at least one picture moves.
 6. A link that has been sent goes on opening the same puzzle. So the rows of the table of levels, and the deal, can't change. A new level goes at the end.
 7. Nothing on the page takes away a star or lowers the best streak, and a round is recorded once.
@@ -79,9 +78,9 @@ The claims about handlers and vars rest on Stet's model of a page, which is expe
 - Rule 4. One test checks that no frame's markup is blank, faded or covered, and another fails at any new animation, transition or filter in the project's style sheets. test/flashing.mjs films eight scenes in Chromium, for a second each, and measures their pixels:
   - A screen changes only when a snapshot comes, and nothing changes around its pattern. Nothing at all moves on a paused page.
   - A screen's average brightness swings by at most 1%, or 4% while a wrong speed's rings slip over the markings.
-  - At most a quarter of any 341 by 256 pixels flashes more than three times a second, which is the area that WCAG 2.3.1 allows. The markings do jump up to 20 times a second, and the most that has been measured is 19%.
+  - At most a quarter of any 341 by 256 pixels flashes more than three times a second, which is the area that WCAG 2.3.1 allows. test/zoomed_flashing.mjs measures that for the lab's busiest settings, from 100% to 400% zoom, and finds no pixel that flashes.
 
-  For the settings that aren't filmed, test/moving_area.mjs measures every pixel that a turning marking or ring can reach, in windows from 360 to 2,000 pixels wide and at each of Chromium's five text sizes. That also stays within the quarter. A zoomed page doesn't (question 1), and the page hasn't had a photosensitivity audit.
+  For the settings that aren't filmed, test/swing.mjs turns each kind of drawing through 11 angles at 400%, and checks that no pixel swings by a tenth of white. It leaves out the replay's one bright tag and its spiral, which take 1.5 seconds or more to come round. As a second guard at 100%, test/moving_area.mjs measures every pixel that a turning marking or ring can reach, in windows from 360 to 2,000 pixels wide and at each of Chromium's five text sizes. That stays within the quarter. Nothing has been measured above 400%, and the page hasn't had a photosensitivity audit.
 
 ## The code
 

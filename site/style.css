@@ -14,7 +14,7 @@
   --right: #7fe3b0;
   --wrong: #ff9a9a;
   --gold: #ffd866;
-  --pen: #c2185b;
+  --pen: #ff4d6a;
   --tint: var(--ice);
 }
 

@@ -15,6 +15,7 @@ const scenes = [
   { name: "a screen", drawing: ".screen", setUp: lab(22, 6, 20, 19) },
   { name: "a screen with rings", drawing: ".screen", address: "/?puzzle=5-8", setUp: answer },
   { name: "its rings alone", drawing: ".screen", parts: ".rings", address: "/?puzzle=5-8", setUp: answer },
+  { name: "the lab's filmstrip, which a slider can turn", drawing: ".filmstrip svg", setUp: lab(22, 6, 20, 19) },
   { name: "the replay", drawing: ".real .dial", setUp: lab(22, 6, 20, 19) },
   { name: "a wrong speed's replay", drawing: ".guess .dial", address: "/?puzzle=5-8", setUp: answer },
   ...[1, 2, 3, 4, 5, 6].map((speed) => ({
@@ -36,6 +37,8 @@ function turn(drawing, parts, degrees) {
 async function check(open, { name, address = "/", drawing, parts = ".pattern, .rings", setUp, least = leastSwing }) {
   const tab = await open(address, [1296, 720], { zoom: 4 })
   await setUp(tab)
+  // The replay's tag is bright, but there's only one, and it takes 1.5 seconds or more to come round.
+  await tab.run(() => document.querySelectorAll(".tag").forEach((tag) => tag.remove()))
   const frames = []
   for (let degrees = 0; degrees < 360; degrees += 35) {
     await tab.run(turn, drawing, parts, degrees)

@@ -43,7 +43,7 @@ fn start_playing() {
 }
 
 view Page() {
-  <div class="page dark" class.paused={playback.is_paused}>
+  <div class="page dark mode-{@mode.name}" class.paused={playback.is_paused}>
     <plate.Paints/>
     <header class="masthead">
       <hgroup>

@@ -1,5 +1,5 @@
 .dial { width: 100%; max-width: 184px }
-.outline { fill: none; stroke: #1b3d63; stroke-width: 1.4; stroke-dasharray: 4 3 }
+.outline { fill: none; stroke: #7d8b96; stroke-width: 2; stroke-dasharray: 4 3 }
 .trail { fill: none; stroke: var(--tint); stroke-width: 2.5; stroke-linecap: round; stroke-linejoin: round }
 .tag { fill: var(--tint) }
 .tag path { stroke: var(--tint); stroke-width: 2 }

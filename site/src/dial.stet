@@ -22,8 +22,8 @@ pub view Dial(disc: Disc, rate: Rate, share: Share) {
     aria-label="The disc makes {wording.turns_between(disc, rate)}"
   >
     <plate.Face/>
-    <Outlines markings={disc.markings}/>
     <plate.Pattern markings={disc.markings} degrees={360.0 * @turns}/>
+    <Outlines markings={disc.markings}/>
     <path class="trail" d={spiral(@turns, trail_start, @winding)}/>
     <g class="tag" transform={plate.turned(360.0 * @turns)}>
       <path d="M0 -77 V{-trail_start - @winding * @turns}"/>
@@ -43,7 +43,8 @@ pub view Dial(disc: Disc, rate: Rate, share: Share) {
   </svg>
 }
 
-// Where the markings were in the first snapshot.
+// Where the markings were in the first snapshot. These are lighter than a marking, so they go on
+// top, where it can't blink them out.
 view Outlines(markings: Markings) {
   for index in 0..markings {
     <path

@@ -7,11 +7,13 @@ h2 { display: flex; gap: 0.35rem; align-items: center; color: var(--tint) }
 /* Whatever turns is capped in pixels, so that larger text can't enlarge its flicker. */
 .screen { width: 100%; max-width: 200px; justify-self: center }
 .corners { fill: none; stroke: var(--tint); stroke-opacity: 0.6; stroke-width: 1.5 }
-.rings { fill: none; stroke: #0d5c56; stroke-width: 2.5 }
+.rings { fill: none; stroke: var(--guess-ring, #006634); stroke-width: 4 }
 .pointer { fill: var(--tint) }
 
 .filmstrip { display: flex; justify-content: center; gap: 2px }
 .filmstrip svg { flex: 1; min-width: 0; max-width: 2.6rem; background: var(--well); border-radius: 4px }
+/* A filmstrip holds still, so it can be bright, except where a slider can race through speeds. */
+:global(.page:not(.mode-lab)) .filmstrip { --marking: #8fc4ff; --guess-ring: #3fbf7f }
 
 .meter { display: flex; gap: 0.6rem; align-items: center; justify-content: center; min-height: 2.6rem }
 .meter :global(svg) { flex: none; width: 1.5rem; height: 1.5rem; color: var(--tint) }

@@ -2,5 +2,7 @@
 .face { stroke: #d9ecf7; stroke-width: 1.5 }
 .groove { fill: none; stroke: #e9f6ff; stroke-opacity: 0.45; stroke-width: 0.8 }
 .hub { fill: #5d86a5; stroke: #c8e0ef; stroke-width: 1.5 }
-.fern { fill: none; stroke: #e3f3fd; stroke-opacity: 0.55; stroke-width: 1.4; stroke-linecap: round }
-.marking { fill: #1b3d63 }
+
+/* Whatever turns is less than a tenth of white brighter than the face, so it can't flash (test/swing.mjs). */
+.fern { fill: none; stroke: #3a5878; stroke-width: 1.4; stroke-linecap: round }
+.marking { fill: var(--marking, #1a50c4) }

@@ -8,8 +8,8 @@ pub view Paints() {
   <svg class="paints" aria-hidden="true">
     <defs>
       <radialGradient id="frost">
-        <stop offset="0" stop-color="#7fa6c2"/>
-        <stop offset="0.7" stop-color="#9dbfd6"/>
+        <stop offset="0.92" stop-color="#091424"/>
+        <stop offset="0.94" stop-color="#9dbfd6"/>
         <stop offset="1" stop-color="#bdd8e8"/>
       </radialGradient>
       <radialGradient id="glow">
@@ -31,6 +31,7 @@ pub fn snapshot_degrees(disc: Disc, rate: Rate, snapshot: u8) -> F64 {
 pub fn turned(degrees: F64) -> Text { "rotate({degrees.to_fixed(2)})" }
 
 // The face is the same all the way round, and is never redrawn. That keeps its brightness steady.
+// It's dark inside its frosted rim, where a marking stands out most for the light that it may add.
 pub view Face() {
   <circle class="face" r="100" fill="url(#frost)"/>
   <circle class="groove" r="93"/>

@@ -11,8 +11,8 @@ svg { width: 100%; max-width: 264px; overflow: visible }
 .arrow { fill: none; stroke: var(--ice); stroke-opacity: 0.7; stroke-width: 1.5; stroke-linecap: round; stroke-linejoin: round }
 
 .edge { fill: #6892b2; stroke: #b4d4e8 }
-.smear { fill: none; stroke: #1b3d63; stroke-opacity: 0.16; stroke-width: 26 }
-.smear + .smear { stroke-opacity: 0.1; stroke-width: 60 }
+.smear { fill: none; stroke: #6fa8e8; stroke-opacity: 0.3; stroke-width: 26 }
+.smear + .smear { stroke-opacity: 0.3; stroke-width: 84 }
 .streak { fill: none; stroke: #f0faff; stroke-opacity: 0.35; stroke-width: 1.5 }
 
 .floating { animation: bob 3.2s ease-in-out infinite alternate }
