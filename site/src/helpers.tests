@@ -1,5 +1,5 @@
 // What the page tests share.
-import test_tabs { BrowserTab, css, open_tab }
+import test_tabs { BrowserTab, css, open_blank_tab, open_tab }
 
 pub fn open_lab(speed: Int, markings: Int, rate_a: Int, rate_b: Int) -> BrowserTab {
   tab = open_tab("/")
@@ -57,3 +57,17 @@ pub fn a_wrong_choice(tab: BrowserTab) -> Int {
 pub fn pick(tab: BrowserTab, speed: Int) { tab.click("{speed} turns a second") }
 
 pub fn meters(tab: BrowserTab) -> List<Text> { tab.texts(css(".meter b")) }
+
+pub fn tally(tab: BrowserTab) -> List<Text> { tab.texts(css(".tally b")) }
+
+pub fn stars_shown(tab: BrowserTab) -> List<Int> {
+  List.filled_by(6, index => tab.count(css("[aria-label='Level {index + 1}'] .earned")))
+}
+
+// Opens the page for a player whose browser has this text as her progress.
+pub fn come_back(saved: Str, address: Str = "/") -> BrowserTab {
+  tab = open_blank_tab()
+  tab.store(:local, "progress", saved)
+  tab.visit(address)
+  tab
+}

@@ -1,10 +1,8 @@
 import random
-import test_tabs { BrowserTab, css, open_blank_tab, open_tab, wait }
-import ./helpers { a_wrong_choice, deduce, open_level, pick }
+import test_tabs { BrowserTab, css, open_tab, wait }
+import ./helpers { a_wrong_choice, come_back, deduce, open_level, pick, stars_shown, tally }
 
 with test_tabs
-
-fn tally(tab: BrowserTab) -> List<Text> { tab.texts(css(".tally b")) }
 
 fn solve(tab: BrowserTab) {
   pick(tab, deduce(tab))
@@ -149,17 +147,6 @@ test "two tabs add to the same stars" {
 
 // Stars are saved by the levels' names in the code, so renaming one would lose them.
 const saved_today = `{"has_learned":true,"stars":{"single":3,"twins":1,"trefoil":2,"crowd":3,"snowflake":2,"by_eye":1},"streak":4,"best_streak":7}`
-
-fn stars_shown(tab: BrowserTab) -> List<Int> {
-  List.filled_by(6, index => tab.count(css("[aria-label='Level {index + 1}'] .earned")))
-}
-
-fn come_back(saved: Str) -> BrowserTab {
-  tab = open_blank_tab()
-  tab.store(:local, "progress", saved)
-  tab.visit("/")
-  tab
-}
 
 test "stars that were saved earlier outlast a miss, the lessons, the lab and a link" {
   tab = come_back(saved_today)

@@ -1,5 +1,5 @@
 import test_tabs { css, open_tab }
-import ./helpers { deduce, meters, offered, open_level, pick }
+import ./helpers { come_back, deduce, meters, offered, open_level, pick, tally }
 
 with test_tabs
 
@@ -54,4 +54,31 @@ test "a linked puzzle outlasts a reload, until it's answered or left" {
 test "a mangled link opens the page as usual" {
   tab = open_tab("/?puzzle=9-x")
   expect tab.texts(css(".title")) == ["Make it stand still"]
+}
+
+const practice = "Practice: a linked puzzle doesn't count"
+
+test "one link wins nothing, however often it's opened" {
+  tab = open_tab("/?puzzle=4-77")
+  tab.click("Take a hint")
+  tab.reload()
+  for _ in 0..3 {
+    was_told = tab.is_visible(practice)
+    pick(tab, 35)
+    expect tally(tab) == ["0 of 18", "0", "0"] and tab.count(css(".milestone")) == 0
+    expect was_told and tab.is_visible(practice) and tab.is_visible("Yes, it's 35.")
+    tab.visit("/?puzzle=4-77")
+  }
+}
+
+test "a miss on a link costs nothing, and the next puzzle counts, even once its link is copied" {
+  saved = `{"stars":{"single":3,"twins":3,"crowd":1},"streak":4,"best_streak":7}`
+  tab = come_back(saved, address: "/?puzzle=4-77")
+  pick(tab, 22)
+  expect tally(tab) == ["7 of 18", "4", "7"] and tab.is_visible(practice)
+  tab.click("Next puzzle")
+  tab.click("Copy link")
+  expect tab.is_visible("Crowded rim") and not tab.is_visible(practice)
+  pick(tab, deduce(tab))
+  expect tally(tab) == ["8 of 18", "5", "7"] and not tab.is_visible(practice)
 }
