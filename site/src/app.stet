@@ -26,6 +26,9 @@ claim before saving.record(receipt) {
   game.attempt.is_over() and receipt.level == game.attempt.ticket.level
 }
 
+// A linked puzzle never changes the score.
+claim before saving.record(_) { not game.attempt.is_practice }
+
 claim before Progress.record(_, level, outcome) { Receipt.cash returned (level, outcome) }
 
 table Mode | label: Str {

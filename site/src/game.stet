@@ -6,7 +6,7 @@ import ./round { Receipt, Round }
 import ./saving
 import ./ticket { Ticket }
 
-pub var attempt = first_round()
+pub var attempt = first_round(linked_ticket())
 
 // The wrong speed that's shown beside the real one, once the puzzle is answered.
 pub var compared: Speed? = none
@@ -41,14 +41,18 @@ fn random_ticket(chosen: Level) -> Ticket {
   Ticket { level: chosen, seed: Random.below(ticket.seed_count) }
 }
 
-fn first_round() -> Round {
-  Round(linked_ticket() else random_ticket(saving.standing.first_unfinished() else :by_eye))
+fn first_round(link: Ticket?) -> Round {
+  claim result.is_practice == (link is not none)
+  claim if link is some(linked) { result.ticket == linked }
+
+  opening = link else random_ticket(saving.standing.first_unfinished() else :by_eye)
+  Round(opening, is_practice: link is not none)
 }
 
 fn start_round(chosen: Level) {
   // The puzzle that has just been answered is never asked again at once.
   claim @attempt.puzzle.scene != old @attempt.puzzle.scene
-  claim @attempt.ticket.level == chosen and not @attempt.is_over()
+  claim @attempt.ticket.level == chosen and not @attempt.is_over() and not @attempt.is_practice
 
   last_scene = @attempt.puzzle.scene
   while @attempt.puzzle.scene == last_scene { @attempt = Round(random_ticket(chosen)) }

@@ -20,6 +20,8 @@ pub fn Receipt.cash(take self) -> (Level, Outcome) {
 pub type Round {
   pub readonly ticket: Ticket,
   pub readonly puzzle: Puzzle,
+  // A puzzle from a link can be opened again and again, so it doesn't count.
+  pub readonly is_practice: Bool,
   pub readonly pick: Speed? = none,
   pub readonly crossed_out: List<Speed> = [],
   pub readonly has_hint: Bool = false,
@@ -27,17 +29,20 @@ pub type Round {
   // The puzzle that's played is the one that its link opens.
   claim @puzzle == @ticket.puzzle()
   claim if @pick is some(speed) { @puzzle.choices.has(speed) }
-  // No method swaps the puzzle, forgets a hint, or changes a round that's over.
+  // No method swaps the puzzle, makes practice count, forgets a hint, or changes a round that's
+  // over.
   claim every method {
     @ticket == old @ticket
+      and @is_practice == old @is_practice
       and (@has_hint or not old @has_hint)
       and (old @pick is none or identical(self, old self))
   }
 
-pub fn Round.new(ticket: Ticket) -> Round {
+pub fn Round.new(ticket: Ticket, is_practice: Bool = false) -> Round {
   claim result.ticket == ticket and result.pick is none and not result.has_hint
+  claim result.is_practice == is_practice
 
-  Round { ticket, puzzle: ticket.puzzle() }
+  Round { ticket, puzzle: ticket.puzzle(), is_practice }
 }
 
 pub fn Round.is_over(self) -> Bool { @pick is not none }

@@ -32,10 +32,12 @@ type Move =
   | level_2
   | lab
   | reload
+  | link
+  | mangled_link
   | switch_tab
 
 // What one tab's round has come to.
-data Seat { is_over: Bool = false, has_hint: Bool = false }
+data Seat { is_over: Bool = false, has_hint: Bool = false, is_linked: Bool = false }
 
 test "the score agrees with a plain count, whatever two tabs do" {
   set_time_limit(120s)
@@ -52,9 +54,11 @@ test "the score agrees with a plain count, whatever two tabs do" {
       :right | :wrong => if not seat.is_over {
         pick(tab, if move == :right { deduce(tab) } else { a_wrong_choice(tab) })
         seat.is_over = true
-        if move == :right { stars[level] = min(3, stars[level] + 1) }
-        streak = if move == :wrong { 0 } else if seat.has_hint { streak } else { streak + 1 }
-        best = max(best, streak)
+        if not seat.is_linked {
+          if move == :right { stars[level] = min(3, stars[level] + 1) }
+          streak = if move == :wrong { 0 } else if seat.has_hint { streak } else { streak + 1 }
+          best = max(best, streak)
+        }
       }
       :hint => if not seat.is_over and not seat.has_hint {
         tab.click("Take a hint")
@@ -77,6 +81,15 @@ test "the score agrees with a plain count, whatever two tabs do" {
       :reload => {
         tab.reload()
         tab.click("Puzzles")
+        seat = Seat { is_linked: seat.is_linked and not seat.is_over }
+      }
+      :link => {
+        tab.visit("/?puzzle={1 + rng.below(6)}-{rng.below(1_000_000)}")
+        seat = Seat { is_linked: true }
+      }
+      :mangled_link => {
+        tab.visit("/?puzzle=7-{rng.below(1_000_000)}")
+        tab.click("Puzzles")
         seat = Seat {}
       }
       :switch_tab => at = 1 - at
@@ -84,6 +97,7 @@ test "the score agrees with a plain count, whatever two tabs do" {
 
     expect stars_shown(tabs[at]) == stars
     expect tally(tabs[at]) == ["{stars.sum()} of 18", "{streak}", "{best}"]
+    expect tabs[at].is_visible("Practice: a linked puzzle doesn't count") == seats[at].is_linked
   }
 }
 
