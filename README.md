@@ -6,7 +6,7 @@ A frosted disc spins above magnets, too fast to follow. Two cameras take snapsho
 - **Puzzles** has six levels of three stars each. Pick a speed, and cross out others as you go. A slow replay then fills in the turns between two snapshots, and runs any wrong choice beside the real speed, from the start each time that it's picked. A hint shows what camera A allows. The last level has no meters. "Copy link" sends a puzzle to a friend.
 - **Lab** lets you set the speed, the markings and both cameras.
 
-Any right answer earns a star, up to three for a level. One without a hint adds to your streak, and a wrong one ends it. The browser keeps both. Pause stops the motion, and the page starts paused if your device asks for reduced motion. Each camera's filmstrip is enough to play from then.
+Any right answer earns a star, up to three for a level. One without a hint adds to your streak, and a wrong one ends it. The browser keeps both. A puzzle that's opened from a link is practice, and changes neither. Pause stops the motion, and the page starts paused if your device asks for reduced motion. Each camera's filmstrip is enough to play from then.
 
 It's written in Stet, whose pages are experimental. It has been tried only in Chromium. You need Node 22.15 or later.
 
@@ -20,7 +20,6 @@ It's written in Stet, whose pages are experimental. It has been tried only in Ch
 
 The spec doesn't settle these.
 
-2. **Should a link count more than once?** Opening one again, or reloading before the answer, starts a new round. So one link can earn all of its level's stars and any streak, and a hint can be taken and then forgotten. The page could instead remember the links that it has seen, or give nothing for a linked puzzle.
 3. **Should damaged progress be rescued?** If any part of the saved text makes no sense, the player starts with no stars, and isn't told. The page could instead keep the parts that it can read, and say so.
 4. **Should the pictures be needed?** In every puzzle, the answer is the one choice that looks the same as each of the others to one camera or the other. So it can be worked out from the rates, the markings and the choices alone. Preventing that would take other deals, and so new levels (rule 6).
 5. **Should Resume restart a replay that Pause has stopped?** Today that waits for "Play replay".
@@ -34,6 +33,7 @@ The spec doesn't settle these.
 5. In every puzzle, both cameras are fooled, and at least one picture moves.
 6. A link that has been sent goes on opening the same puzzle. So the rows of the table of levels, and the deal, can't change. A new level goes at the end.
 7. Nothing on the page takes away a star or lowers the best streak, and a round is recorded once.
+8. A linked puzzle never changes the score. Every puzzle that the page deals counts, even after a mangled link, or once its own link has been copied.
 
 ## What's proved
 
@@ -56,16 +56,16 @@ These stop at whole numbers. Turning them into angles, and drawing those, is onl
 
 **Rounds and stars**
 
-- A round accepts one answer, and marks it right just when it fits both cameras. None of its methods changes it after that, or forgets a hint. Crossing out is neither an answer nor a hint. (round.stet)
-- An answer gives one receipt, which can't be copied or dropped. Any handler that records a result has to use up a receipt, and records that receipt's outcome, at the level of the round on the page, which is over by then. Only two functions make a round, one for the page's opening and one for a deal, and a deal never repeats the scene before it. (app.stet, game.stet)
+- A round accepts one answer, and if it counts, scores it as right just when it fits both cameras. None of its methods changes it after that, or forgets a hint. Crossing out is neither an answer nor a hint. (round.stet)
+- The opening round is practice just when it's given a link, a dealt round never is, and no handler records a practice round. Finding the link in the page's address is only tested. (app.stet, game.stet)
+- An answer that counts gives one receipt, which can't be copied or dropped. Any handler that records a result has to use up a receipt, and records that receipt's outcome, at the level of the round on the page, which is over by then. Only two functions make a round, one for the page's opening and one for a deal, and a deal never repeats the scene before it. (app.stet, game.stet)
 - Recording adds one star for a right answer, up to three, at that level alone, and moves the streak as described above. Finishing the lessons changes neither. No method of the saved progress takes away a star or lowers the best streak, and its saved text reads back as it was. (progress.stet)
 - No handler or task writes to the browser's storage, except through the two functions in saving.stet. (app.stet)
 
-These stop in three places:
+These stop in two places:
 
 - Each function in saving.stet makes one change, which calls one method. That's only tested, since a claim can't see into Stet's storage. So is that game.stet never goes back to an earlier round, or makes the opening one again.
 - The browser can still lose stars, if its storage is cleared or damaged, or if two tabs save within a few milliseconds of each other.
-- Opening a link again starts a new round, which can earn another star, and knows nothing of an earlier hint (question 2).
 
 The claims about handlers and vars rest on Stet's model of a page, which is experimental.
 

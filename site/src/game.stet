@@ -71,8 +71,9 @@ pub fn open(chosen: Level) {
 }
 
 fn end_round(speed: Speed) -> Receipt? {
-  // There's a receipt just when this ends the round that's on the page.
-  claim (result is not none) == (not old @attempt.is_over() and @attempt.is_over())
+  // There's a receipt just when this ends the round that's on the page, and that round counts.
+  claim (result is not none)
+    == (not old @attempt.is_over() and @attempt.is_over() and not @attempt.is_practice)
   claim if old @attempt.puzzle.choices.has(speed) { @attempt.is_over() }
   claim if result is some(receipt) {
     (receipt.outcome != :missed) == @attempt.puzzle.scene.fits_both(speed)
@@ -82,8 +83,8 @@ fn end_round(speed: Speed) -> Receipt? {
 }
 
 pub fn answer(speed: Speed) {
-  receipt = end_round(speed) else return
-  @is_milestone = saving.record(take receipt)
+  if not @attempt.accepts(speed) { return }
+  if end_round(speed) is some(receipt) { @is_milestone = saving.record(take receipt) }
   @compared = if speed != @attempt.puzzle.answer() {
     speed
   } else {

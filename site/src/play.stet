@@ -26,6 +26,9 @@ pub view Play() {
       <h2 class="title">{game.level.title}</h2>
       <ShareButton/>
     </header>
+    if game.attempt.is_practice {
+      <p class="muted">"Practice: a linked puzzle doesn't count"</p>
+    }
     <div role="status">
       if game.attempt.pick is some(pick) { <Verdict pick={pick}/> }
       if game.is_milestone { <Milestone/> }

@@ -84,8 +84,9 @@ test "a linked round keeps its hint and its crosses through every press but a de
   }
 
   expect tab.texts(css(".crossed b")) == ["10"]
+  expect tab.texts(css(".fitting")) == ["Camera A fits 4, 10, 16, 22, 28, 34"]
   pick(tab, 34)
-  expect tab.texts(css(".tally b")) == ["1 of 18", "0", "0"]
+  expect tab.texts(css(".tally b")) == ["0 of 18", "0", "0"]
 }
 
 test "a puzzle outlasts a visit to the lab, and a press of its own level" {

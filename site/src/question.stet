@@ -5,6 +5,12 @@ import ./motion { Speed }
 import ./wording
 
 pub view Question() {
+  live hint_terms = if game.attempt.is_practice {
+    "A hint costs nothing in practice."
+  } else {
+    "You can still earn the star, but your streak won't grow."
+  }
+
   <p class="task">"Which speed explains both cameras?"</p>
   if not game.level.has_meters() {
     <p class="muted">"There are no meters here. The way that each picture goes is all you need."</p>
@@ -15,12 +21,12 @@ pub view Question() {
   if game.attempt.has_hint {
     <p class="muted" role="status">
       "The map shows what camera A allows. The rest is up to camera B. "
-      "You can still earn the star, but your streak won't grow."
+      {@hint_terms}
     </p>
   } else {
     <button
       class="ghost"
-      data-tip="You can still earn the star, but your streak won't grow."
+      data-tip={@hint_terms}
       on.click={
         game.take_hint()
         Window.scroll_into_view("speed-map")

@@ -47,10 +47,13 @@ pub fn Round.new(ticket: Ticket, is_practice: Bool = false) -> Round {
 
 pub fn Round.is_over(self) -> Bool { @pick is not none }
 
-// Returns none if the round is already over, or if that speed isn't offered.
+pub fn Round.accepts(self, speed: Speed) -> Bool { not @is_over() and @puzzle.choices.has(speed) }
+
+// Returns none if the round is already over, if that speed isn't offered, or if it's only practice.
 pub fn Round.answer(edit self, speed: Speed) -> Receipt? {
-  claim (result is none) == (old @is_over() or not @puzzle.choices.has(speed))
-  claim if result is none { identical(self, old self) } else { @pick == speed }
+  spec is_refused = old @is_over() or not (old @puzzle).choices.has(speed)
+  claim (result is none) == (is_refused or @is_practice)
+  claim if is_refused { identical(self, old self) } else { @pick == speed }
   claim identical(@puzzle, old @puzzle)
 
   // The player is marked right just when her speed explains both cameras.
@@ -64,8 +67,9 @@ pub fn Round.answer(edit self, speed: Speed) -> Receipt? {
 
   claim if result is some(receipt) { receipt.level == @ticket.level }
 
-  if @is_over() or not @puzzle.choices.has(speed) { return none }
+  if not @accepts(speed) { return none }
   @pick = speed
+  if @is_practice { return none }
   outcome: Outcome = if speed != @puzzle.answer() {
     :missed
   } else if @has_hint {

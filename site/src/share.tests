@@ -82,3 +82,17 @@ test "a miss on a link costs nothing, and the next puzzle counts, even once its 
   pick(tab, deduce(tab))
   expect tally(tab) == ["8 of 18", "5", "7"] and not tab.is_visible(practice)
 }
+
+test "a hint promises a star only where there's one to win" {
+  (address, terms) = each(
+    ("/?puzzle=4-77", "A hint costs nothing in practice."),
+    ("/?puzzle=4-x", "You can still earn the star, but your streak won't grow."),
+  )
+
+  tab = open_tab(address)
+  tab.click("Puzzles")
+  expect tab.attribute("Take a hint", "data-tip") == terms
+  tab.click("Take a hint")
+  expect tab.texts(css(".side p[role='status']"))
+    == ["The map shows what camera A allows. The rest is up to camera B. {terms}"]
+}
