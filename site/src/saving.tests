@@ -1,5 +1,6 @@
+import random { Rng }
 import test_tabs { css, open_tab }
-import ./helpers { come_back, deduce, pick, tally }
+import ./helpers { come_back, deduce, pick, stars_shown, tally }
 
 with test_tabs
 
@@ -32,4 +33,66 @@ test "text that can't be read keeps nothing, and she's told" {
 test "a new player gets no notice" {
   tab = open_tab("/")
   expect not tab.is_visible(notice) and tab.texts(css(".title")) == ["Make it stand still"]
+}
+
+const level_names = ["single", "twins", "trefoil", "crowd", "snowflake", "by_eye"]
+
+// No part of the progress can be any of these.
+const nonsense = ["-1", "1.5", "4294967296", "1e999", `"2"`, `"x"`, "null", "[]", "[1]"]
+
+// The members of an object in the saved text, and whether any of them is nonsense.
+type Draft { members: List<Text> = [], is_damaged: Bool = false }
+
+// Adds a part as it should be, or damaged, or not at all. Returns whether it can be read.
+fn Draft.add(edit self, name: Str, sound: Str, near_miss: Str, edit rng: Rng) -> Bool {
+  fate = rng.below(12)
+  if fate == 0 { return false }
+  value = match fate {
+    1 => near_miss
+    2 => nonsense[rng.below(nonsense.size)]
+    else => sound
+  }
+
+  @members.insert(rng.below(@members.size + 1), `"` + name + `":` + value)
+  if fate <= 2 { @is_damaged = true }
+  fate > 2
+}
+
+fn Draft.text(self) -> Text { "\{" + @members.join(",") + "}" }
+
+test "whichever parts are damaged or absent, all the others are shown, and saved again" {
+  set_time_limit(120s)
+  var rng = random.new(each(1..=60))
+  var levels = Draft {}, whole = Draft {}, stars = List<Int>()
+  for name in level_names {
+    count = rng.below(4)
+    stars.push(if levels.add(name, "{count}", "4", edit rng) { count } else { 0 })
+  }
+
+  if not whole.add("stars", levels.text(), "3", edit rng) {
+    stars.fill(0)
+  } else if levels.is_damaged {
+    whole.is_damaged = true
+  }
+
+  var streak = rng.below(9), best = rng.below(9), has_learned = rng.below(2) == 1
+  if not whole.add("streak", "{streak}", "true", edit rng) { streak = 0 }
+  if not whole.add("best_streak", "{best}", "true", edit rng) { best = 0 }
+  if not whole.add("has_learned", "{has_learned}", "1", edit rng) { has_learned = false }
+  best = max(best, streak)
+
+  tab = come_back(whole.text())
+  expect tab.is_visible("Make it stand still") == (not has_learned and stars.sum() == 0)
+  tab.click("Puzzles")
+  expect stars_shown(tab) == stars and tally(tab)[1..] == ["{streak}", "{best}"]
+  expect tab.is_visible(notice) == whole.is_damaged
+
+  tab.click("Level 1")
+  pick(tab, deduce(tab))
+  tab.reload()
+  stars[0] = min(3, stars[0] + 1)
+  expect stars_shown(tab) == stars
+    and tally(tab)[1..] == ["{streak + 1}", "{max(best, streak + 1)}"]
+  expect (tab.stored(:local, "progress") else "").contains(`"has_learned":` + "{has_learned}")
+  expect not tab.is_visible(notice)
 }
