@@ -20,7 +20,6 @@ It's written in Stet, whose pages are experimental. It has been tried only in Ch
 
 The spec doesn't settle these.
 
-3. **Should damaged progress be rescued?** If any part of the saved text makes no sense, the player starts with no stars, and isn't told. The page could instead keep the parts that it can read, and say so.
 4. **Should the pictures be needed?** In every puzzle, the answer is the one choice that looks the same as each of the others to one camera or the other. So it can be worked out from the rates, the markings and the choices alone. Preventing that would take other deals, and so new levels (rule 6).
 5. **Should Resume restart a replay that Pause has stopped?** Today that waits for "Play replay".
 
@@ -34,6 +33,7 @@ The spec doesn't settle these.
 6. A link that has been sent goes on opening the same puzzle. So the rows of the table of levels, and the deal, can't change. A new level goes at the end.
 7. Nothing on the page takes away a star or lowers the best streak, and a round is recorded once.
 8. A linked puzzle never changes the score. Every puzzle that the page deals counts, even after a mangled link, or once its own link has been copied.
+9. No star that can still be read is lost. Damaged progress keeps each part that makes sense by itself: each level's stars, the streak, the best streak and the finished lessons. Any other part is taken as 0, or as not finished, and a best streak below the streak is raised to it. Text that isn't a JSON object keeps nothing. If a part was dropped, and not merely absent, the page says so until it's reloaded.
 
 ## What's proved
 
@@ -65,7 +65,7 @@ These stop at whole numbers. Turning them into angles, and drawing those, is onl
 These stop in two places:
 
 - Each function in saving.stet makes one change, which calls one method. That's only tested, since a claim can't see into Stet's storage. So is that game.stet never goes back to an earlier round, or makes the opening one again.
-- The browser can still lose stars, if its storage is cleared or damaged, or if two tabs save within a few milliseconds of each other.
+- The browser can still lose stars, if its storage is cleared or damaged past reading, or if two tabs save within a few milliseconds of each other.
 
 The claims about handlers and vars rest on Stet's model of a page, which is experimental.
 
@@ -74,6 +74,7 @@ The claims about handlers and vars rest on Stet's model of a page, which is expe
 - Rule 6. The tests record what 5,000 links to each level open, which takes in every scene that can be dealt, and the page itself opens a link to each level. (ticket.tests, share.tests)
 - That a deal always finds a puzzle, and that the answer has no favorite place in the list. All six million links were dealt once, by hand.
 - All that's drawn or written: the screens, meters, replay, chart and explanations are read back and compared with answers worked out by hand, and every sum that the replay can write is checked. One test checks that forward is clockwise once the styles have been applied, and another wins the whole game from the drawings alone. The icons and colors have only been looked at.
+- Rule 9, on 60 drawn mixes of sound, damaged and absent parts. (saving.tests)
 - The controls, the fit on a phone, and saved progress: in two tabs, with the storage full, and as earlier versions saved it.
 - Rule 4. One test checks that no frame's markup is blank, faded or covered, and another fails at any new animation, transition or filter in the project's style sheets. test/flashing.mjs films eight scenes in Chromium, for a second each, and measures their pixels:
   - A screen changes only when a snapshot comes, and nothing changes around its pattern. Nothing at all moves on a paused page.

@@ -37,6 +37,8 @@ h2.title { font: 600 1.45rem/1.2 var(--font-heading); white-space: normal }
 .masthead p { margin: 0; color: var(--muted-foreground); font-size: 0.9rem }
 .masthead .pause { min-width: 6.5rem }
 
+main > .alert { margin-bottom: 0.75rem }
+
 .bench {
   display: grid;
   grid-template: "stage side" auto "below side" 1fr / minmax(0, 1fr) 22.5rem;

@@ -65,6 +65,9 @@ view Page() {
       <PauseButton/>
     </header>
     <main>
+      if saving.has_dropped {
+        <p class="alert warning" role="alert">"Some saved progress couldn't be read."</p>
+      }
       <tabs.Panel id="modes" class="bench">
         match @mode {
           :learn => <Learn on.finish={start_playing()}/>

@@ -34,9 +34,50 @@ pub proof fn shown_stars_are_kept(was: Progress, now: Progress) {
 }
 
 // What's saved reads back, so a reload loses nothing.
-pub proof fn saved_text_reads_back(saved: Progress) {
-  claim json.try_decode<Progress>(json.encode(saved)) == saved
+pub proof fn saved_text_reads_back(saved: Progress) { claim read(json.encode(saved)) == saved }
+
+pub fn read(text: Str) -> Progress { json.try_decode<Progress>(text) else rescue(text).kept }
+
+pub fn is_damaged(text: Str) -> Bool { rescue(text).has_dropped }
+
+data Rescue { kept: Progress = Progress {}, has_dropped: Bool }
+
+// Keeps each part that makes sense by itself. If one is there twice, she gets the better.
+fn rescue(text: Str) -> Rescue {
+  options = json.Options { allow_duplicates: true, keep_deeper_raw: true }
+  document = json.parse_with(text, options) catch _ { return Rescue { has_dropped: true } }
+  parts = document.root().as_object() else return Rescue { has_dropped: true }
+
+  var has_learned = false, stars = Map<Text, Stars>(), streak: u32 = 0, best_streak: u32 = 0
+  var has_dropped = false
+  for part in parts {
+    {
+      match part.name {
+        "has_learned" => has_learned = part.value.bool() or has_learned
+        "streak" => streak = max(streak, read_streak(part.value))
+        "best_streak" => best_streak = max(best_streak, read_streak(part.value))
+        "stars" => for level in part.value.entries() {
+          count = read_stars(level.value) catch _ {
+            has_dropped = true
+            continue
+          }
+
+          stars[level.name] = max(count, stars.get(level.name) else 0)
+        }
+        else => {}
+      }
+    } catch _ {
+      has_dropped = true
+    }
+  }
+
+  kept = Progress { has_learned, stars, streak, best_streak: max(best_streak, streak) }
+  Rescue { kept, has_dropped }
 }
+
+fn read_stars(value: json.Node) -> Stars { value.decimal(0, stars_per_level, places: 0) }
+
+fn read_streak(value: json.Node) -> u32 { u32(value.decimal(0, u32.max_value(), places: 0)) }
 
 pub fn Progress.new() -> Progress { Progress {} }
 
@@ -95,4 +136,8 @@ pub fn Progress.record(edit self, level: Level, outcome: Outcome) -> Bool {
   }
 
   @is_done_with(level) and not was_done
+}
+
+test "progress that the page has saved is never called damaged" (saved: Progress) {
+  expect rescue(json.encode(saved)) == Rescue { kept: saved, has_dropped: false }
 }

@@ -5,13 +5,35 @@ import storage
 import ./progress { Progress }
 import ./round { Receipt }
 
-live slot = storage.slot("progress", Progress())
+const key = "progress"
+
+live slot = storage.slot(key, Progress(), from_text: readable_part)
 pub live standing = @slot.value
 
-pub fn finish_lessons() { @slot.change(it => it.finish_lessons()) }
+// Whether some saved progress couldn't be read. The next save mends the text, but this stays true
+// until a reload, so that she's still told.
+pub var has_dropped = is_damaged()
+
+live other_tabs = storage.watch(key, on.outside_change: look_for_damage())
+
+fn readable_part(text: Str) -> Progress? { progress.read(text) }
+
+fn is_damaged() -> Bool {
+  Storage.get(:local, key) is some(text) and progress.is_damaged(text)
+}
+
+fn look_for_damage() {
+  if is_damaged() { @has_dropped = true }
+}
+
+pub fn finish_lessons() {
+  look_for_damage()
+  @slot.change(it => it.finish_lessons())
+}
 
 // Returns whether this earned the level's last star.
 pub fn record(take receipt: Receipt) -> Bool {
   (level, outcome) = receipt.cash()
+  look_for_damage()
   @slot.change(it => it.record(level, outcome))
 }

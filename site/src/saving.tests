@@ -35,6 +35,43 @@ test "a new player gets no notice" {
   expect not tab.is_visible(notice) and tab.texts(css(".title")) == ["Make it stand still"]
 }
 
+test "damage that comes while the page is open is reported, even if it's only met by a save" {
+  tab = come_back(`{"stars":{"single":1}}`)
+  is_heard = each(true, false)
+  tab.store(:local, "progress", `{"stars":{"single":1,"twins":9}}`, is_heard: is_heard)
+  expect tab.is_visible(notice) == is_heard
+  if each(true, false) {
+    pick(tab, deduce(tab))
+    expect tally(tab) == ["2 of 18", "1", "1"]
+  } else {
+    for step in ["Learn", "Lesson 4", "Speed 9", "On to the puzzles"] { tab.click(step) }
+    expect tally(tab) == ["1 of 18", "0", "0"]
+  }
+
+  expect tab.is_visible(notice)
+}
+
+test "odd text that can still be read loses no star, and needs no notice" {
+  tab = come_back(
+    each(
+      `{"stars":{"single":2.0,"twins":1e0}}`,
+      `{"stars":{"single":2,"twins":1,"single":0}}`,
+      `{"stars":{"single":2},"stars":{"twins":1}}`,
+      `{"stars":{"single":2,"twins":1},"streak":1,"streak":2}`,
+      `{"theme":"red","stars":{"single":2,"twins":1}}`,
+    )
+  )
+
+  expect stars_shown(tab) == [2, 1, 0, 0, 0, 0] and not tab.is_visible(notice)
+}
+
+test "a newer version's level keeps its stars through a rescue" {
+  tab = come_back(`{"stars":{"single":1,"seventh":2},"streak":-1}`)
+  pick(tab, deduce(tab))
+  expect tab.stored(:local, "progress")
+    == `{"has_learned":false,"stars":{"single":2,"seventh":2},"streak":1,"best_streak":1}`
+}
+
 const level_names = ["single", "twins", "trefoil", "crowd", "snowflake", "by_eye"]
 
 // No part of the progress can be any of these.

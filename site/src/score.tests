@@ -191,13 +191,14 @@ test "stars that were won while the storage was full are saved once there's room
   expect stars_shown(tab) == [3, 3, 2, 3, 2, 1]
 }
 
-test "saved progress that makes no sense is set aside" {
+test "saved progress that makes no sense is set aside, but a streak with no best is kept" {
+  (saved, streak) = each(("[", "1"), (`{"stars":{"single":9}}`, "1"), (`{"streak":5}`, "6"))
   tab = open_tab("/")
-  tab.store(:local, "progress", each("[", `{"stars":{"single":9}}`, `{"streak":5}`))
+  tab.store(:local, "progress", saved)
   tab.reload()
   tab.click("Puzzles")
   solve(tab)
-  expect tally(tab) == ["1 of 18", "1", "1"]
+  expect tally(tab) == ["1 of 18", streak, streak]
 }
 
 test "a level's tooltip has its name and its stars" {
