@@ -1,11 +1,9 @@
 #!/usr/bin/env node
 // Rule 4, whatever the speeds and rates. flashing.mjs films a few settings, and measures what does
 // flash. This measures all that could: every pixel that a turning marking or ring can reach.
-import { withBrowser } from "./support/browser.mjs"
+import { textSizes, withBrowser } from "./support/browser.mjs"
 import { densestShare, mostFlashing } from "./support/light.mjs"
 
-// Chromium's five, from Very small to Very large.
-const textSizes = [9, 12, 16, 20, 24]
 const [narrowest, widest, widthStep] = [360, 2000, 20]
 
 // Between them, these have every drawing that turns, and `count` is how many each has.

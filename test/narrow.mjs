@@ -1,19 +1,61 @@
 #!/usr/bin/env node
 // No screen scrolls sideways in a window 320 pixels wide. A page test can't set the size of the text.
-import { withBrowser } from "./support/browser.mjs"
+import { textSizes, withBrowser } from "./support/browser.mjs"
+import { lab } from "./support/film.mjs"
 
 const size = [320, 640]
 
-// This runs in the page.
-const overflow = () => document.documentElement.scrollWidth - document.documentElement.clientWidth
+// Another tab saves this. It brings the notice, the longest streaks, and a star to go on two levels.
+const saveDamagedProgress = (tab) => tab.run(() => {
+  const stars = { single: 2, twins: 3, trefoil: 3, crowd: 3, snowflake: 3, by_eye: 2, other: 9 }
+  const newValue = JSON.stringify({ stars, streak: 4294967295 })
+  localStorage.setItem("progress", newValue)
+  dispatchEvent(new StorageEvent("storage", { key: "progress", newValue, storageArea: localStorage }))
+})
+
+// Picks the choice that fits both filmstrips.
+const solve = async (tab) => tab.click(await tab.run(() => {
+  const fits = (speed) => [...document.querySelectorAll(".monitor")].every((monitor) => {
+    const rate = Number(monitor.querySelector(".rate b").textContent)
+    const markings = monitor.querySelectorAll(".screen .marking").length
+    const drawn = monitor.querySelectorAll(".filmstrip .pattern")[1].transform.baseVal[0].angle
+    return speed * markings % rate === Math.round(drawn * rate * markings / 360)
+  })
+
+  return [...document.querySelectorAll(".choice")].find((choice) => fits(parseInt(choice.ariaLabel))).ariaLabel
+}))
+
+// A step is a button's label, or a function. The page is measured after each.
+const lessons = [6, 7, 3, 9].flatMap((speed, at) => [`Lesson ${at + 1}`, "Speed 2", `Speed ${speed}`])
+const link = (code, wrong) => [`/?puzzle=${code}`, ["Take a hint", `${wrong} turns a second`, "Copy link"]]
+const walks = [
+  ["/", [...lessons, "Pause", "Lab", lab(59, 6, 20, 19), lab(5, 6, 20, 3)]],
+  ["/", [saveDamagedProgress, "Puzzles", "Take a hint", solve, "On to level 6", solve, "Learn", "Lab"]],
+  ...[["1-0", 22], ["2-999999", 21], ["3-7", 10], ["4-77", 22], ["5-8", 9], ["6-4", 21]].map((each) => link(...each)),
+]
+
+// This runs in the page. It names what scrolls sideways, and what sticks out of its panel.
+function findOverflows() {
+  return [...document.querySelectorAll("html, .panel, [role='tablist']")]
+    .filter((box) => box.scrollWidth > box.clientWidth)
+    .map((box) => `${box.className || box.role || "the page"} by ${box.scrollWidth - box.clientWidth}`)
+}
+
+async function check(open, [address, steps], textSize) {
+  const tab = await open(address, size, { textSize })
+  for (const [count, step] of [() => {}, ...steps].entries()) {
+    await (typeof step === "string" ? tab.click(step) : step(tab))
+    const overflows = await tab.run(findOverflows)
+    if (overflows.length === 0) continue
+    console.log(`FAILED: ${address}, after ${count} steps, in text of ${textSize} pixels: ${overflows.join(", ")}`)
+    process.exitCode = 1
+  }
+
+  await tab.close()
+}
 
 await withBrowser(process.env.SITE, async (open) => {
-  for (const textSize of [20, 24]) {
-    const tab = await open("/?puzzle=4-77", size, { textSize })
-    await tab.click("22 turns a second")
-    const pixels = await tab.run(overflow)
-    await tab.close()
-    console.log(`${pixels === 0 ? "ok" : "FAILED"}: in text of ${textSize} pixels, it scrolls sideways by ${pixels}`)
-    if (pixels !== 0) process.exitCode = 1
+  for (const textSize of textSizes) {
+    for (const walk of walks) await check(open, walk, textSize)
   }
 })

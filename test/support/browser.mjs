@@ -7,6 +7,9 @@ import { createServer } from "node:http"
 import { tmpdir } from "node:os"
 import { join } from "node:path"
 
+// Chromium's five sizes of text, from Very small to Very large.
+export const textSizes = [9, 12, 16, 20, 24]
+
 // This runs in the page. Frames and animations move on only when `nextFrame` is called.
 function stopTime() {
   const waiting = new Map()
