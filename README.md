@@ -12,7 +12,7 @@ It's written in Stet, whose pages are experimental. It has been tried only in Ch
 
     stet run --watch      # serves it at http://127.0.0.1:8080
     stet test             # runs the tests, some of them in Chromium
-    stet test --scripts   # also films and measures the built page, for flashing
+    stet test --scripts   # also films and measures the built page, for flashing and fit
     stet prove            # proves the claims
     stet release          # writes the site to site/dist, to be served at the top of a site
 
@@ -34,6 +34,7 @@ The spec doesn't settle these.
 7. Nothing on the page takes away a star or lowers the best streak, and a round is recorded once.
 8. A linked puzzle never changes the score. Every puzzle that the page deals counts, even after a mangled link, or once its own link has been copied.
 9. No star that can still be read is lost. Damaged progress keeps each part that makes sense by itself: each level's stars, the streak, the best streak and the finished lessons. Any other part is taken as 0, or as not finished, and a best streak below the streak is raised to it. Text that isn't a JSON object keeps nothing. If a part was dropped, and not merely absent, the page says so until it's reloaded.
+10. No screen scrolls sideways in a window 320 pixels wide, at any of Chromium's five text sizes.
 
 ## What's proved
 
@@ -75,7 +76,8 @@ The claims about handlers and vars rest on Stet's model of a page, which is expe
 - That a deal always finds a puzzle, and that the answer has no favorite place in the list. All six million links were dealt once, by hand.
 - All that's drawn or written: the screens, meters, replay, chart and explanations are read back and compared with answers worked out by hand, and every sum that the replay can write is checked. One test checks that forward is clockwise once the styles have been applied, and another wins the whole game from the drawings alone. The icons and colors have only been looked at.
 - Rule 9, on 60 drawn mixes of sound, damaged and absent parts. (saving.tests)
-- The controls, the fit on a phone, and saved progress: in two tabs, with the storage full, and as earlier versions saved it.
+- Rule 10, by a walk through the lessons, a puzzle of each level and the lab. (test/narrow.mjs)
+- The controls, and saved progress: in two tabs, with the storage full, and as earlier versions saved it.
 - Rule 4. One test checks that no frame's markup is blank, faded or covered, and another fails at any new animation, transition or filter in the project's style sheets. test/flashing.mjs films eight scenes in Chromium, for a second each, and measures their pixels:
   - A screen changes only when a snapshot comes, and nothing changes around its pattern. Nothing at all moves on a paused page.
   - A screen's average brightness swings by at most 1%, or 4% while a wrong speed's rings slip over the markings.

@@ -25,8 +25,8 @@
 html { background: #070d17 }
 body { min-height: 100dvh; background: radial-gradient(90rem 40rem at 35% 0, #14294a, #070d17) }
 h2, h3, p { margin: 0 }
-h2 { font: 600 0.95rem var(--font-sans); white-space: nowrap }
-h2.title { font: 600 1.45rem/1.2 var(--font-heading); white-space: normal }
+h2 { font: 600 0.95rem var(--font-sans) }
+h2.title { font: 600 1.45rem/1.2 var(--font-heading) }
 
 .page { max-width: 82rem; margin: 0 auto; padding: 0.75rem 1.25rem 2rem; background: none }
 .panel { padding: 0.85rem 1rem; border: 1px solid var(--line); border-radius: 14px; background: var(--panel) }
@@ -50,14 +50,14 @@ main > .alert { margin-bottom: 0.75rem }
 .below { grid-area: below; display: grid; grid-template-columns: minmax(0, 1fr); gap: 0.75rem }
 /* An empty live region has to stay in the page to be announced, but shouldn't leave a gap. */
 .side > [role="status"]:empty { position: absolute }
-.side > header { display: flex; gap: 0.5rem; align-items: center; justify-content: space-between }
+.side > header { display: flex; flex-wrap: wrap; gap: 0 0.5rem; align-items: center; justify-content: space-between }
 .side:focus { outline: none }
 .side button.primary { height: 2.75rem }
 
 /* Numbered buttons, such as the lessons and the levels. */
 .steps { display: flex; gap: 0.3rem; align-items: center }
 .steps > span { margin-inline-end: auto; color: var(--muted-foreground); font-size: 0.8rem }
-.steps button { width: 2.25rem; padding: 0 }
+.steps button { flex: 0 1 2.25rem; min-width: 0; padding: 0 }
 :is(.steps, .pad) button { border: 1px solid var(--line); background: var(--well); box-shadow: none }
 :is(.steps, .pad) button:hover { border-color: var(--ice) }
 :is(.steps, .pad) button[aria-pressed="true"] { border-color: var(--ice); background: #1c4262; color: #fff }

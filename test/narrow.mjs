@@ -34,9 +34,9 @@ const walks = [
   ...[["1-0", 22], ["2-999999", 21], ["3-7", 10], ["4-77", 22], ["5-8", 9], ["6-4", 21]].map((each) => link(...each)),
 ]
 
-// This runs in the page. It names what scrolls sideways, and what sticks out of its panel.
+// This runs in the page. It names what scrolls sideways, and what sticks out of its panel or button.
 function findOverflows() {
-  return [...document.querySelectorAll("html, .panel, [role='tablist']")]
+  return [...document.querySelectorAll("html, .panel, .steps button, [role='tablist']")]
     .filter((box) => box.scrollWidth > box.clientWidth)
     .map((box) => `${box.className || box.role || "the page"} by ${box.scrollWidth - box.clientWidth}`)
 }

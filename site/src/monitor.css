@@ -1,6 +1,6 @@
 .monitor { display: grid; gap: 0.5rem; align-content: space-between }
 header { display: flex; flex-wrap: wrap; gap: 0 0.5rem; justify-content: space-between; align-items: center }
-h2 { display: flex; gap: 0.35rem; align-items: center; color: var(--tint) }
+h2 { display: flex; flex-wrap: wrap; gap: 0 0.35rem; align-items: center; color: var(--tint) }
 .rate { color: var(--muted-foreground); font-size: 0.8rem }
 .rate b { color: var(--foreground); font-size: 1.1rem }
 
