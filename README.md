@@ -6,7 +6,7 @@ A frosted disc spins above magnets, too fast to follow. Two cameras take snapsho
 - **Puzzles** has six levels of three stars each. Pick a speed, and cross out others as you go. A slow replay then fills in the turns between two snapshots, and runs any wrong choice beside the real speed, from the start each time that it's picked. A hint shows what camera A allows. The last level has no meters. "Copy link" sends a puzzle to a friend.
 - **Lab** lets you set the speed, the markings and both cameras.
 
-Any right answer earns a star, up to three for a level. One without a hint adds to your streak, and a wrong one ends it. The browser keeps both. A puzzle that's opened from a link is practice, and changes neither. Pause stops the motion, and the page starts paused if your device asks for reduced motion. Each camera's filmstrip is enough to play from then.
+Any right answer earns a star, up to three for a level. One without a hint adds to your streak, and a wrong one ends it. The browser keeps both. A puzzle that's opened from a link is practice, and changes neither. Pause stops the motion, and the page starts paused if your device asks for reduced motion. Each camera's filmstrip is enough to play from then. Resume carries on a replay that Pause stopped, but not one that had ended, or that you had stopped or dragged.
 
 It's written in Stet, whose pages are experimental. It has been tried only in Chromium. You need Node 22.15 or later.
 
@@ -21,7 +21,6 @@ It's written in Stet, whose pages are experimental. It has been tried only in Ch
 The spec doesn't settle these.
 
 4. **Should the pictures be needed?** In every puzzle, the answer is the one choice that looks the same as each of the others to one camera or the other. So it can be worked out from the rates, the markings and the choices alone. Preventing that would take other deals, and so new levels (rule 6).
-5. **Should Resume restart a replay that Pause has stopped?** Today that waits for "Play replay".
 
 ## The rules that it keeps
 

@@ -8,22 +8,27 @@ import ./scene { Camera, Scene }
 import ./sweep { Share }
 import ./wording
 
+// A replay that's held was stopped by the page's Pause, and goes on at Resume.
+type Transport = running | held | stopped
+
 pub view Replay(scene: Scene, guess: Speed? = none) {
   var position: Share = 0
-  var is_running = false
+  var transport = Transport.stopped
+  live is_running = @transport == :running
 
   // On a paused page, a new replay shows its last frame, which has the whole story.
   task start_over {
     restart on scene, guess
 
     @position = if playback.is_paused { sweep.whole } else { 0 }
-    @is_running = not playback.is_paused
+    @transport = if playback.is_paused { :stopped } else { :running }
   }
 
-  task stop_with_the_page {
-    run while playback.is_paused
+  task follow_the_page {
+    restart on playback.is_paused
 
-    @is_running = false
+    if playback.is_paused and @is_running { @transport = :held }
+    if not playback.is_paused and @transport == :held { @transport = :running }
   }
 
   task roll {
@@ -37,16 +42,16 @@ pub view Replay(scene: Scene, guess: Speed? = none) {
       last_frame = frame
     }
 
-    @is_running = false
+    @transport = :stopped
   }
 
   fn toggle() {
     if @position == sweep.whole { @position = 0 }
-    @is_running = not @is_running
+    @transport = if @is_running { :stopped } else { :running }
   }
 
   fn scrub(to: Int) {
-    @is_running = false
+    @transport = :stopped
     @position = to.clamp(0, sweep.whole)
   }
 

@@ -84,3 +84,45 @@ test "a change of speed starts the replay over, unless the page is paused" {
   tab.type("Turns a second", "6")
   expect tab.is_visible("Play replay") and degrees(tab, ".replay .camera-a .pattern") == 540.0
 }
+
+test "Resume carries on a replay that Pause stopped, from where it was" {
+  // The disc makes one turn in three seconds.
+  tab = open_lab(4, 1, 4, 16)
+  wait(1s)
+  tab.click("Pause")
+  held = degrees(tab, ".replay .camera-a .pattern")
+  wait(1s)
+  expect (held - 120.0).abs() < 5.0 and degrees(tab, ".replay .camera-a .pattern") == held
+  tab.click("Resume")
+  wait(1s)
+  expect (degrees(tab, ".replay .camera-a .pattern") - held - 120.0).abs() < 5.0
+}
+
+test "Resume leaves a replay that had ended, or that she had stopped or dragged" {
+  tab = open_lab(4, 1, 4, 16)
+  tab.set_frame_rate(10)
+  wait(1s)
+  steps = each<List<Str>>(
+    ["wait", "Pause"],
+    ["Stop replay", "Pause"],
+    ["drag", "Pause"],
+    ["Pause", "drag"],
+    ["Pause", "Play replay", "Stop replay"],
+    ["Pause", "change speed"],
+  )
+
+  for step in steps {
+    match step {
+      "wait" => wait(3s)
+      "drag" => tab.type("Moment in the replay", "500000")
+      "change speed" => tab.type("Turns a second", "5")
+      else => tab.click(step)
+    }
+  }
+
+  moment = tab.value("Moment in the replay")
+  tab.click("Resume")
+  expect tab.is_visible("Play replay")
+  wait(1s)
+  expect tab.value("Moment in the replay") == moment
+}
