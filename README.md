@@ -3,7 +3,7 @@
 A frosted disc spins above magnets, too fast to follow. Two cameras take snapshots of it at different rates, so its markings seem to creep, stand still or run backward, as wagon wheels do in films. Find the one speed that explains both.
 
 - **Learn** has four slow lessons, in which you set the speed yourself.
-- **Puzzles** has six levels of three stars each. Pick a speed, and cross out others as you go. A slow replay then fills in the turns between two snapshots, and runs any wrong choice beside the real speed, from the start each time that it's picked. A hint shows what camera A allows. The last level has no meters. "Copy link" sends a puzzle to a friend.
+- **Puzzles** has six levels of three stars each. Pick a speed, and cross out others as you go. A slow replay then fills in the turns between two snapshots, and runs any wrong choice beside the real speed, from the start each time that it's picked. "Watch the replay" brings it into view and starts it afresh. A hint shows what camera A allows. The last level has no meters. "Copy link" sends a puzzle to a friend.
 - **Lab** lets you set the speed, the markings and both cameras.
 
 Any right answer earns a star, up to three for a level. One without a hint adds to your streak, and a wrong one ends it. The browser keeps both. A puzzle that's opened from a link is practice, and changes neither. Pause stops the motion, and the page starts paused if your device asks for reduced motion. Each camera's filmstrip is enough to play from then. Resume carries on a replay that Pause stopped, but not one that had ended, or that you had stopped or dragged.

@@ -52,7 +52,7 @@ main > .alert { margin-bottom: 0.75rem }
 .side > [role="status"]:empty { position: absolute }
 .side > header { display: flex; flex-wrap: wrap; gap: 0 0.5rem; align-items: center; justify-content: space-between }
 .side:focus { outline: none }
-.side button.primary { height: 2.75rem }
+.side > button:not(.ghost) { height: 2.75rem }
 
 /* Numbered buttons, such as the lessons and the levels. */
 .steps { display: flex; gap: 0.3rem; align-items: center }

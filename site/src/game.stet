@@ -11,8 +11,8 @@ pub var attempt = first_round(linked_ticket())
 // The wrong speed that's shown beside the real one, once the puzzle is answered.
 pub var compared: Speed? = none
 
-// Each pick starts the replay afresh, even if its speed is the one that's already shown.
-pub var pick_count = 0
+// Each pick or press starts the replay afresh, even with the speeds that are already shown.
+pub var replay_count = 0
 
 // Whether the answer to this puzzle earned its level's last star.
 pub var is_milestone = false
@@ -96,8 +96,10 @@ pub fn answer(speed: Speed) {
 
 pub fn compare(speed: Speed) {
   @compared = if speed == @attempt.puzzle.answer() { none } else { speed }
-  @pick_count += 1
+  restart_replay()
 }
+
+pub fn restart_replay() { @replay_count += 1 }
 
 pub fn take_hint() { @attempt.take_hint() }
 

@@ -35,6 +35,7 @@ pub view Play() {
     </div>
     if @is_over {
       <Review/>
+      <WatchButton/>
       <NextButton/>
     } else {
       <Question/>
@@ -43,13 +44,26 @@ pub view Play() {
   </section>
   <div class="below">
     if @is_over {
-      <Replay key={game.pick_count} scene={@puzzle.scene} guess={game.compared}/>
+      <Replay key={game.replay_count} scene={@puzzle.scene} guess={game.compared}/>
       <PuzzleMap cameras={Camera.all}/>
     } else {
       if game.attempt.has_hint { <PuzzleMap cameras={[Camera.a]}/> }
       <Method/>
     }
   </div>
+}
+
+// On a phone, the first replay plays out a screen below the verdict.
+view WatchButton() {
+  <button
+    on.click={
+      game.restart_replay()
+      Window.scroll_into_view("replay")
+    }
+  >
+    <Icon name={icons.play}/>
+    "Watch the replay"
+  </button>
 }
 
 view NextButton() {

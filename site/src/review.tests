@@ -114,3 +114,48 @@ test "a wrong speed that goes both ways is never worked out as going forward" {
   expect tab.texts(css(".replay .camera-b .guess figcaption > span"))
     == ["Makes 1 and 1/2 turns", "Seems to go both ways", "63 − 4 × 14 = 7, a tie"]
 }
+
+test "on a phone, Watch the replay shows it from its start, and Pause only holds it" {
+  set_time_limit(120s)
+  tab = open_tab("/?puzzle=4-77")
+  tab.resize(390, 800)
+  tab.set_frame_rate(10)
+  expect not tab.is_visible("Watch the replay")
+  pick(tab, 22)
+  wait(10s)
+  expect tab.bounding_box("Watch the replay").y < tab.bounding_box("Next puzzle").y
+  expect tab.bounding_box(css(".replay")).y > 800.0 and tab.is_visible("Play replay")
+
+  tab.click("Watch the replay")
+  expect tab.bounding_boxes(css(".dial")).all(dial => 0.0 <= dial.y <= 800.0 - dial.height)
+  expect tab.texts(css(".replay .camera-a figcaption b")) == ["Real speed 35", "If it were 22"]
+  expect tab.is_visible("Stop replay") and degrees(tab, ".camera-a .real .pattern") < 10.0
+
+  // At 53 times slower, the disc turns 238° in a second, or 24° in a frame.
+  wait(1s)
+  tab.click("Pause")
+  held = degrees(tab, ".camera-a .real .pattern")
+  tab.click("Resume")
+  wait(1s)
+  expect (held - 238.0).abs() < 25.0
+  expect (degrees(tab, ".camera-a .real .pattern") - held - 238.0).abs() < 25.0
+
+  tab.click("Stop replay")
+  stopped = degrees(tab, ".camera-a .real .pattern")
+  for step in ["Pause", "Resume"] { tab.click(step) }
+  wait(1s)
+  expect degrees(tab, ".camera-a .real .pattern") == stopped
+}
+
+test "Watch the replay keeps the speeds that she last picked, and shows the last frame if paused" {
+  tab = answer_with(28)
+  (speed, guesses) = each<(Int, List<Text>)>((14, ["If it were 14"]), (34, []))
+  compare(tab, speed)
+  tab.type("Moment in the replay", "500000")
+  is_paused = each(false, true)
+  if is_paused { tab.click("Pause") }
+  tab.click("Watch the replay")
+  expect tab.texts(css(".camera-a .guess b")) == guesses
+  expect tab.value("Moment in the replay") == if is_paused { "1000000" } else { "0" }
+  expect tab.is_visible("Stop replay") != is_paused
+}
