@@ -6,6 +6,8 @@ A frosted disc spins above magnets, too fast to follow. Two cameras take snapsho
 - **Puzzles** has six levels of three stars each. Pick a speed, and cross out others as you go. A slow replay then fills in the turns between two snapshots, and runs any wrong choice beside the real speed, from the start each time that it's picked. "Watch the replay" brings it into view and starts it afresh. A hint shows what camera A allows. The last level has no meters. "Copy link" sends a puzzle to a friend.
 - **Lab** lets you set the speed, the markings and both cameras.
 
+The map shows what every speed would look like. Each row is labeled with its camera, 0, and the largest reading that it has each way. A tie has no sign, so it isn't one.
+
 Any right answer earns a star, up to three for a level. One without a hint adds to your streak, and a wrong one ends it. The browser keeps both. A puzzle that's opened from a link is practice, and changes neither. Pause stops the motion, and the page starts paused if your device asks for reduced motion. Each camera's filmstrip is enough to play from then. Resume carries on a replay that Pause stopped, but not one that had ended, or that you had stopped or dragged.
 
 It's written in Stet, whose pages are experimental. It has been tried only in Chromium. You need Node 22.15 or later.

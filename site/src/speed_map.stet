@@ -1,14 +1,18 @@
 // A chart of what each camera would see at every speed, with the speeds that fit picked out.
-import ./motion { Speed }
+import ./motion { Rate, Speed }
 import ./scene { Camera, Scene }
 
-const row_height = 54
-const tallest_bar = 22
+// A row has its camera's name above its bars, which are tall enough to label in the largest text.
+const row_height = 100
+const axis_depth = 62
+const tallest_bar = 32
 
 // The chart has no viewBox, and places things across by percentages, so its text never shrinks.
 fn across(place: F64, top: Speed) -> Text { "{(100.0 * place / F64(top)).to_fixed(2)}%" }
 
 fn middle_of(speed: Int, top: Speed) -> Text { across(F64(speed) - 0.5, top) }
+
+fn tip_of(drift: Int, rate: Rate) -> F64 { -F64(2 * drift * tallest_bar) / F64(rate) }
 
 fn fitting_speeds(scene: Scene, camera: Camera, top: Speed) -> Text {
   var speeds = List<Text>()
@@ -24,7 +28,7 @@ pub view SpeedMap(scene: Scene, top: Speed, labeled: [Speed], cameras: [Camera])
 
   <section id="speed-map" class="speed-map panel" aria-label="Speed map">
     <h2>"What every speed would look like"</h2>
-    <svg width="100%" height={@rows_height + 30} aria-hidden="true">
+    <svg height={@rows_height + 30} aria-hidden="true">
       for speed in 1..=top {
         if cameras.size == Camera.all.size and scene.fits_both(speed) {
           <rect
@@ -37,24 +41,24 @@ pub view SpeedMap(scene: Scene, top: Speed, labeled: [Speed], cameras: [Camera])
         }
       }
       for row, camera in cameras key camera {
-        <g
-          class="camera-{camera.name}"
-          transform="translate(0 {row * row_height + row_height / 2})"
-        >
+        <g class="camera-{camera.name}" transform="translate(0 {row * row_height + axis_depth})">
           <line class="axis" x2="100%"/>
           for speed in 1..=top {
             <Bar scene={scene} camera={camera} speed={speed} top={top}/>
           }
+          <RowLabels scene={scene} camera={camera} top={top}/>
         </g>
       }
-      <g class="labels" class.crowded={top > 12}>
+      <g class="labels" class.crowded={top > 9}>
         for speed in labeled {
           <line x1={middle_of(speed, top)} x2={middle_of(speed, top)} y2={@rows_height + 3}/>
           <text x={middle_of(speed, top)} y={@rows_height + 16}>"{speed}"</text>
         }
       </g>
     </svg>
-    <p class="legend">"Turns a second run across. Up seems forward, and down seems backward."</p>
+    <p class="legend">
+      "Turns a second run across. Up seems forward, and down seems backward, in markings a second."
+    </p>
     for camera in cameras {
       <p class="fitting camera-{camera.name}">
         "Camera {camera.letter} fits {fitting_speeds(scene, camera, top)}"
@@ -63,10 +67,22 @@ pub view SpeedMap(scene: Scene, top: Speed, labeled: [Speed], cameras: [Camera])
   </section>
 }
 
+view RowLabels(scene: Scene, camera: Camera, top: Speed) {
+  (forward, backward) = scene.largest_readings(camera, top)
+  rate = scene.rate(camera)
+
+  <text class="name" y={-tallest_bar - 12}>"Camera {camera.letter}"</text>
+  <g class="scale" transform="translate(-5 0)">
+    if forward > 0 { <text y={tip_of(forward, rate)}>"+{forward}"</text> }
+    <text y="0">"0"</text>
+    if backward > 0 { <text y={tip_of(-backward, rate)}>"−{backward}"</text> }
+  </g>
+}
+
 view Bar(scene: Scene, camera: Camera, speed: Speed, top: Speed) {
   live rate = scene.rate(camera)
   live disc = scene.at_speed(speed).disc
-  live tip = -F64(2 * @disc.drift(@rate) * tallest_bar) / F64(@rate)
+  live tip = tip_of(@disc.drift(@rate), @rate)
   live x = middle_of(speed, top)
 
   <g class="bar" class.fits={scene.fits(speed, camera)}>

@@ -1,5 +1,5 @@
-import test_tabs { BrowserTab, css }
-import ./helpers { open_lab }
+import test_tabs { BrowserTab, css, open_tab }
+import ./helpers { open_lab, pick }
 
 with test_tabs
 
@@ -25,6 +25,33 @@ test "the map lists and lights the speeds that each camera can't tell apart" {
 
 test "a bar goes up for forward, down for backward, and both ways for a tie" {
   tab = open_lab(1, 2, 20, 16)
-  expect [2, 4, 6, 8].map(speed => bar(tab, "camera-b", speed, "y2")) == [-11.0, -22.0, 11.0, 0.0]
-  expect [2, 4, 6, 8].map(speed => bar(tab, "camera-b", speed, "y1")) == [0.0, 22.0, 0.0, 0.0]
+  expect [2, 4, 6, 8].map(speed => bar(tab, "camera-b", speed, "y2")) == [-16.0, -32.0, 16.0, 0.0]
+  expect [2, 4, 6, 8].map(speed => bar(tab, "camera-b", speed, "y1")) == [0.0, 32.0, 0.0, 0.0]
+}
+
+fn labels(tab: BrowserTab, camera: Str) -> List<Text> { tab.texts(css("g.{camera} text")) }
+
+test "each row has its camera's name, 0, and its largest reading each way" {
+  tab = open_tab("/?puzzle=4-77")
+  tab.click("Take a hint")
+  expect labels(tab, "camera-a") == ["Camera A", "+5", "0", "−5"] and labels(tab, "camera-b") == []
+  pick(tab, 22)
+  expect labels(tab, "camera-a") == ["Camera A", "+5", "0", "−5"]
+  expect labels(tab, "camera-b") == ["Camera B", "+6", "0", "−6"]
+}
+
+test "a scale marks only readings that its row has, level with their bars" {
+  // With two markings, B reads only even numbers, and 8 is a tie. A only stands still or ties.
+  tab = open_lab(1, 2, 4, 16)
+  expect labels(tab, "camera-a") == ["Camera A", "0"]
+  expect labels(tab, "camera-b") == ["Camera B", "+6", "0", "−6"]
+  for (label, speed) in [("+6", 3), ("0", 8), ("−6", 5)] {
+    height =
+      tab.attribute(css("g.camera-b .scale text", text: label), "y") else panic("it has no y")
+    expect height.to_float() == bar(tab, "camera-b", speed, "y2")
+  }
+
+  // The third lesson's four speeds read +3, −4, −1 and +2 on camera B.
+  for step in ["Learn", "Lesson 3", "Speed 3"] { tab.click(step) }
+  expect labels(tab, "camera-b") == ["Camera B", "+3", "0", "−4"]
 }
