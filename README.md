@@ -18,12 +18,6 @@ It's written in Stet, whose pages are experimental. It has been tried only in Ch
     stet prove            # proves the claims
     stet release          # writes the site to site/dist, to be served at the top of a site
 
-## Questions for the owner
-
-The spec doesn't settle these.
-
-4. **Should the pictures be needed?** In every puzzle, the answer is the one choice that looks the same as each of the others to one camera or the other. So it can be worked out from the rates, the markings and the choices alone. Preventing that would take other deals, and so new levels (rule 6).
-
 ## The rules that it keeps
 
 1. Speeds and snapshot rates are whole numbers. The disc always turns clockwise.
@@ -86,6 +80,11 @@ The claims about handlers and vars rest on Stet's model of a page, which is expe
 
   For the settings that aren't filmed, test/swing.mjs turns each kind of drawing through 11 angles at 400%, and checks that no pixel swings by a tenth of white. It leaves out the replay's one bright tag and its spiral, which take 1.5 seconds or more to come round. As a second guard at 100%, test/moving_area.mjs measures every pixel that a turning marking or ring can reach, in windows from 360 to 2,000 pixels wide and at each of Chromium's five text sizes. That stays within the quarter. Nothing has been measured above 400%, and the page hasn't had a photosensitivity audit.
 
+## Known limits
+
+- The pictures aren't strictly needed. In every puzzle, the answer is the one choice that looks the same as each of the others to one camera or the other. So it can be worked out from the rates, the markings and the choices alone. Preventing that would take other deals, and so new levels (rule 6).
+- Rule 4 is kept up to 400% zoom. So that it can't flash, a turning marking has a contrast of only about 2.6 to 1 with the face.
+
 ## The code
 
 The page is all in site/src, and the scripts that film and measure it are in test/.
@@ -97,4 +96,4 @@ The page is all in site/src, and the scripts that film and measure it are in tes
 | Drawings | plate, monitor, rig, stage, dial, replay, speed_map |
 | Screens and their parts | app, learn, play, question, review, score, share, lab, slider |
 
-It uses Stet's look, tabs, toasts, tooltips and icons. It has no table, dialog, menu or shortcut that another part would fit.
+It uses Stet's look, with its alert, and its tabs, toasts, tooltips and icons. It has no table, dialog, menu or shortcut that another part would fit.
