@@ -4,6 +4,7 @@ A frosted disc spins above magnets, too fast to follow. Two cameras take snapsho
 
 - **Learn** has four slow lessons, in which you set the speed yourself.
 - **Puzzles** has six levels of three stars each. Pick a speed, and cross out others as you go. A slow replay then fills in the turns between two snapshots, and runs any wrong choice beside the real speed, from the start each time that it's picked. "Watch the replay" brings it into view and starts it afresh. A hint shows what camera A allows. The last level has no meters. "Copy link" sends a puzzle to a friend.
+- **Detective** lets you choose camera B's rate. Camera A leaves five to nine suspects. Film at up to two of the dial's five rates, cross out suspects, and type the speed. The verdict is *proved*, *lucky* or *wrong*, and the replay runs the real speed beside a rival. The browser keeps how many you've proved, and how many of those with one film.
 - **Lab** lets you set the speed, the markings and both cameras.
 
 The map shows what every speed would look like. Each row is labeled with its camera, 0, and the largest reading that it has each way. A tie has no sign, so it isn't one.
@@ -28,8 +29,20 @@ It's written in Stet, whose pages are experimental. It has been tried only in Ch
 6. A link that has been sent goes on opening the same puzzle. So the rows of the table of levels, and the deal, can't change. A new level goes at the end.
 7. Nothing on the page takes away a star or lowers the best streak, and a round is recorded once.
 8. A linked puzzle never changes the score. Every puzzle that the page deals counts, even after a mangled link, or once its own link has been copied.
-9. No star that can still be read is lost. Damaged progress keeps each part that makes sense by itself: each level's stars, the streak, the best streak and the finished lessons. Any other part is taken as 0, or as not finished, and a best streak below the streak is raised to it. Text that isn't a JSON object keeps nothing. If a part was dropped, and not merely absent, the page says so until it's reloaded.
+9. No star that can still be read is lost. Damaged progress keeps each part that makes sense by itself: each level's stars, the streak, the best streak, the finished lessons, Proved and With one film. Any other part is taken as 0, or as not finished. A best streak below the streak is raised to it, and so is a Proved below With one film. Text that isn't a JSON object keeps nothing. If a part was dropped, and not merely absent, the page says so until it's reloaded.
 10. No screen scrolls sideways in a window 320 pixels wide, at any of Chromium's five text sizes.
+11. A filmstrip's frames are at least 44 pixels wide. Where five don't fit in a row, they wrap like words.
+
+In Detective:
+
+12. A mystery has 2 to 6 markings, and a speed from 7 to 60. Camera A's rate is from 5 to 20, and its picture moves, by at most a third of a gap. The suspects are the speeds from 7 to 60 that fit it. There are five to nine, and they're equally likely.
+13. The dial has five rates in order, from 5, 6, 7, 8, 9, 10, 12, 14, 15, 16, 18 and 20, and never camera A's. Exactly one is *sure*: every suspect looks different at it, so every mystery can be proved with one film. It has no favorite place on the dial.
+14. She may film at two rates, and go back to either for free. Her evidence is camera A and her films. Until she answers, nothing on the page but the link's code tells apart two speeds that both fit it.
+15. She answers once, with a whole number from 7 to 60, and filming ends. The verdict is *proved* just when only her speed fits her evidence, and *lucky* if she's right but others fit too. A *wrong* one names the first evidence that rules hers out, if any does.
+16. The rival is her speed if it's wrong, else the lowest other that fits her evidence, else the lowest other suspect. Camera B shows her first film that rules out the rival, or else the sure rate.
+17. Only a proved verdict adds to Proved, and to With one film if she filmed once. Neither ever falls, and stars and streaks are untouched. A mystery counts at most once, and a linked one never.
+18. Every mystery that rules 12 and 13 allow has a lasting link, which doesn't spell out its speed. A mangled link is ignored.
+19. The next mystery differs in its markings, camera A's rate or its suspects. If only its speed had to differ, the suspects wouldn't be equally likely.
 
 ## What's proved
 
@@ -83,6 +96,7 @@ The claims about handlers and vars rest on Stet's model of a page, which is expe
 ## Known limits
 
 - The pictures aren't strictly needed. In every puzzle, the answer is the one choice that looks the same as each of the others to one camera or the other. So it can be worked out from the rates, the markings and the choices alone. Preventing that would take other deals, and so new levels (rule 6).
+- She can copy a dealt puzzle's or mystery's link, learn its answer as practice in another tab, and then score it.
 - Rule 4 is kept up to 400% zoom. So that it can't flash, a turning marking has a contrast of only about 2.6 to 1 with the face.
 
 ## The code
