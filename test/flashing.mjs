@@ -8,8 +8,8 @@ import { densestShare, flashingPixels, mostFlashing } from "./support/light.mjs"
 const framesASecond = 60
 const desktop = [1280, 800], phone = [390, 800]
 
-// How far a screen's average brightness may swing. A ring that slips over a dark marking darkens
-// nothing, and six rings cover 4% of the disc, so a screen that has rings is allowed that much.
+// How far a screen's average brightness may swing. A ring adds no light where it slips over a
+// marking, so a screen that has rings is allowed more.
 const mostSwing = 0.01, mostSwingWithRings = 0.04
 
 const addStyle = (css) => (tab) => tab.run((css) => {

@@ -7,7 +7,8 @@ h2 { display: flex; flex-wrap: wrap; gap: 0 0.35rem; align-items: center; color:
 /* Whatever turns is capped in pixels, so that larger text can't enlarge its flicker. */
 .screen { width: 100%; max-width: 200px; justify-self: center }
 .corners { fill: none; stroke: var(--tint); stroke-opacity: 0.6; stroke-width: 1.5 }
-.rings { fill: none; stroke: var(--guess-ring, #006634); stroke-width: 4 }
+/* Rings can't be brighter, or reach the rim, without flashing. So they're bold by their width. */
+.rings { fill: none; stroke: var(--guess-ring, #006634); stroke-width: 8 }
 .pointer { fill: var(--tint) }
 
 .filmstrip { display: flex; justify-content: center; gap: 2px }

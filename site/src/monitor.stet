@@ -64,7 +64,7 @@ view Rings(disc: Disc, rate: Rate, snapshot: u8) {
   <g class="rings" transform={plate.turned(plate.snapshot_degrees(disc, rate, snapshot))}>
     for index in 0..disc.markings {
       <circle
-        cy="-77"
+        cy="-75"
         r="13"
         transform={plate.turned(F64(index) * plate.gap_degrees(disc.markings))}
       />
