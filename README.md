@@ -31,7 +31,7 @@ It's written in Stet, whose pages are experimental. It has been tried only in Ch
 8. A linked puzzle never changes the score. Every puzzle that the page deals counts, even after a mangled link, or once its own link has been copied.
 9. No star that can still be read is lost. Damaged progress keeps each part that makes sense by itself: each level's stars, the streak, the best streak, the finished lessons, Proved and With one film. Any other part is taken as 0, or as not finished. A best streak below the streak is raised to it, and so is a Proved below With one film. Text that isn't a JSON object keeps nothing. If a part was dropped, and not merely absent, the page says so until it's reloaded.
 10. No screen scrolls sideways in a window 320 pixels wide, at any of Chromium's five text sizes.
-11. A filmstrip's frames are at least 44 pixels wide. Where five don't fit in a row, they wrap like words.
+11. In a window of 390 pixels or more, a filmstrip's frames are at least 44 pixels wide. Where five don't fit in a row, they wrap like words.
 
 In Detective:
 

@@ -5,6 +5,9 @@ import { textSizes, withBrowser } from "./support/browser.mjs"
 // A ring's line, as a share of the disc's radius.
 const boldLine = 0.08
 
+const leastFrame = 44
+const [narrowest, widest, widthStep] = [390, 2000, 10]
+
 function report(passed, what) {
   console.log(`${passed ? "ok" : "FAILED"}: ${what}`)
   if (!passed) process.exitCode = 1
@@ -19,6 +22,31 @@ async function checkRings(open, textSize) {
   report(lines.length > 0 && Math.min(...lines) >= boldLine, `the rings are bold, in text of ${textSize} pixels`)
 }
 
+// This runs in the page. A frame that sticks out of its camera's panel counts as 0 wide.
+function findFrames() {
+  return [...document.querySelectorAll(".filmstrip svg")].map((frame) => {
+    const [box, panel] = [frame, frame.closest(".monitor")].map((part) => part.getBoundingClientRect())
+    return panel.left <= box.left && box.right <= panel.right ? Math.min(box.width, box.height) : 0
+  })
+}
+
+async function checkFrames(open, mode, textSize) {
+  const tab = await open("/", [widest, 800], { textSize })
+  await tab.click(mode)
+  const frames = []
+  for (let width = narrowest; width <= widest; width += widthStep) {
+    await tab.resize([width, 800])
+    frames.push(...await tab.run(findFrames))
+  }
+
+  await tab.close()
+  const least = Math.min(...frames)
+  report(frames.length > 0 && least >= leastFrame, `${mode} has frames of ${least} pixels or more, in text of ${textSize}`)
+}
+
 await withBrowser(process.env.SITE, async (open) => {
-  for (const textSize of textSizes) await checkRings(open, textSize)
+  for (const textSize of textSizes) {
+    await checkRings(open, textSize)
+    for (const mode of ["Learn", "Puzzles", "Lab"]) await checkFrames(open, mode, textSize)
+  }
 })

@@ -1,4 +1,4 @@
-.monitor { display: grid; gap: 0.5rem; align-content: space-between }
+.monitor { container-type: inline-size; display: grid; grid-template-columns: minmax(0, 1fr); gap: 0.5rem; align-content: space-between }
 header { display: flex; flex-wrap: wrap; gap: 0 0.5rem; justify-content: space-between; align-items: center }
 h2 { display: flex; flex-wrap: wrap; gap: 0 0.35rem; align-items: center; color: var(--tint) }
 .rate { color: var(--muted-foreground); font-size: 0.8rem }
@@ -11,8 +11,15 @@ h2 { display: flex; flex-wrap: wrap; gap: 0 0.35rem; align-items: center; color:
 .rings { fill: none; stroke: var(--guess-ring, #006634); stroke-width: 8 }
 .pointer { fill: var(--tint) }
 
-.filmstrip { display: flex; justify-content: center; gap: 2px }
-.filmstrip svg { flex: 1; min-width: 0; max-width: 2.6rem; background: var(--well); border-radius: 4px }
+.filmstrip { display: grid; grid-template-columns: repeat(auto-fit, minmax(44px, 1fr)); gap: 2px; width: 100%; max-width: max(228px, 15rem); justify-self: center }
+.filmstrip svg { width: 100%; background: var(--well); border-radius: 4px }
+/* Where five frames don't fit in a row, the first row has three, so the last isn't left alone. */
+@container (width < 228px) {
+  .filmstrip { max-width: 148px }
+}
+@media (width < 390px) {
+  .filmstrip { grid-template-columns: repeat(3, minmax(0, 1fr)) }
+}
 /* A filmstrip holds still, so it can be bright, except where a slider can race through speeds. */
 :global(.page:not(.mode-lab)) .filmstrip { --marking: #8fc4ff; --guess-ring: #3fbf7f }
 
