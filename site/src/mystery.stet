@@ -3,6 +3,7 @@
 import random { Rng }
 import ./lineup { Lineup, dial_size, fewest_markings, look_of, lowest_rate_a }
 import ./motion { Disc, Markings, Rate, Speed }
+import ./scene { Scene }
 
 pub type Mystery { pub readonly lineup: Lineup, pub readonly speed: Speed }
   claim @lineup.suspects.has(@speed)
@@ -12,6 +13,26 @@ pub fn Mystery.of(disc: Disc, rate_a: Rate, dial: [Rate]) -> Mystery? {
   made = try Lineup.of(disc.markings, rate_a, disc.look(rate_a), dial)
   if not made.suspects.has(disc.speed) { return none }
   Mystery { lineup: made, speed: disc.speed }
+}
+
+// The disc, with camera B at this rate.
+pub fn Mystery.scene(self, rate_b: Rate) -> Scene {
+  disc = Disc { markings: @lineup.markings, speed: @speed }
+  Scene { disc, rate_a: @lineup.rate_a, rate_b }
+}
+
+// Whether a camera at this rate would have seen the same thing at this speed.
+pub fn Mystery.fits(self, speed: Speed, rate: Rate) -> Bool {
+  claim result == ((speed - @speed) * @lineup.markings % rate == 0)
+
+  @scene(rate).fits(speed, :b)
+}
+
+// Her evidence is camera A and the films at these rates.
+pub spec fn fits_evidence(mystery: Mystery, films: [Rate], speed: Speed) -> Bool {
+  speed >= 7
+    and mystery.fits(speed, mystery.lineup.rate_a)
+    and every rate in films { mystery.fits(speed, rate) }
 }
 
 // The speed is drawn last, and nothing is thrown back after that, so neither the lineup nor the
