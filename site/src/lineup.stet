@@ -25,9 +25,7 @@ pub type Lineup {
   }
   claim 5 <= @suspects.size <= 9 and rises(@suspects)
   claim @dial.size == 5 and rises(@dial)
-  claim every rate in @dial {
-    rate is 5..=10 | 12 | 14..=16 | 18 | 20 and rate != @rate_a
-  }
+  claim every rate in @dial { rate is 5..=10 | 12 | 14..=16 | 18 | 20 and rate != @rate_a }
   // Exactly one rate on the dial is sure.
   claim @dial.has(@sure_rate)
   claim every rate in @dial { is_sure(@markings, @suspects, rate) == (rate == @sure_rate) }

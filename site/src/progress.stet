@@ -13,8 +13,12 @@ pub type Progress {
   stars: Map<Text, Stars> = Map(),
   pub readonly streak: u32 = 0,
   pub readonly best_streak: u32 = 0,
+  // How many mysteries she has proved, and how many of those with one film.
+  pub readonly proved: u32 = 0,
+  pub readonly with_one_film: u32 = 0,
 }
   claim @streak <= @best_streak
+  claim @with_one_film <= @proved
   claim every method { keeps_winnings(old self, self) }
 
 pub Progress is Json
@@ -23,6 +27,8 @@ pub Progress is Json
 // here, which a newer version of the page may have saved.
 spec fn keeps_winnings(was: Progress, now: Progress) -> Bool {
   now.best_streak >= was.best_streak
+    and now.proved >= was.proved
+    and now.with_one_film >= was.with_one_film
     and every name, count in was.stars { now.stars.get(name) is some(kept) and kept >= count }
 }
 
@@ -49,13 +55,16 @@ fn rescue(text: Str) -> Rescue {
   parts = document.root().as_object() else return Rescue { has_dropped: true }
 
   var has_learned = false, stars = Map<Text, Stars>(), streak: u32 = 0, best_streak: u32 = 0
+  var proved: u32 = 0, with_one_film: u32 = 0
   var has_dropped = false
   for part in parts {
     {
       match part.name {
         "has_learned" => has_learned = part.value.bool() or has_learned
-        "streak" => streak = max(streak, read_streak(part.value))
-        "best_streak" => best_streak = max(best_streak, read_streak(part.value))
+        "streak" => streak = max(streak, read_count(part.value))
+        "best_streak" => best_streak = max(best_streak, read_count(part.value))
+        "proved" => proved = max(proved, read_count(part.value))
+        "with_one_film" => with_one_film = max(with_one_film, read_count(part.value))
         "stars" => for level in part.value.entries() {
           count = read_stars(level.value) catch _ {
             has_dropped = true
@@ -71,13 +80,15 @@ fn rescue(text: Str) -> Rescue {
     }
   }
 
-  kept = Progress { has_learned, stars, streak, best_streak: max(best_streak, streak) }
+  best_streak = max(best_streak, streak)
+  proved = max(proved, with_one_film)
+  kept = Progress { has_learned, stars, streak, best_streak, proved, with_one_film }
   Rescue { kept, has_dropped }
 }
 
 fn read_stars(value: json.Node) -> Stars { value.decimal(0, stars_per_level, places: 0) }
 
-fn read_streak(value: json.Node) -> u32 { u32(value.decimal(0, u32.max_value(), places: 0)) }
+fn read_count(value: json.Node) -> u32 { u32(value.decimal(0, u32.max_value(), places: 0)) }
 
 pub fn Progress.new() -> Progress { Progress {} }
 
@@ -122,6 +133,7 @@ pub fn Progress.record(edit self, level: Level, outcome: Outcome) -> Bool {
 
   claim @best_streak == max(old @best_streak, @streak)
   claim @has_learned == old @has_learned
+  claim @proved == old @proved and @with_one_film == old @with_one_film
 
   was_done = @is_done_with(level)
   match outcome {
@@ -136,6 +148,19 @@ pub fn Progress.record(edit self, level: Level, outcome: Outcome) -> Bool {
   }
 
   @is_done_with(level) and not was_done
+}
+
+pub fn Progress.record_proof(edit self, is_one_film: Bool) {
+  claim @proved == min(old @proved + 1, u32.max_value())
+  claim @with_one_film == min(old @with_one_film + if is_one_film { 1 } else { 0 }, u32.max_value())
+
+  // Stars and streaks are untouched.
+  claim identical(self, Progress { ..old self, proved: @proved, with_one_film: @with_one_film })
+
+  @proved = @proved.checked_add(1) else @proved
+  if is_one_film {
+    @with_one_film = @with_one_film.checked_add(1) else @with_one_film
+  }
 }
 
 test "progress that the page has saved is never called damaged" (saved: Progress) {

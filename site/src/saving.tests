@@ -69,7 +69,7 @@ test "a newer version's level keeps its stars through a rescue" {
   tab = come_back(`{"stars":{"single":1,"seventh":2},"streak":-1}`)
   pick(tab, deduce(tab))
   expect tab.stored(:local, "progress")
-    == `{"has_learned":false,"stars":{"single":2,"seventh":2},"streak":1,"best_streak":1}`
+    == `{"has_learned":false,"stars":{"single":2,"seventh":2},"streak":1,"best_streak":1,"proved":0,"with_one_film":0}`
 }
 
 const level_names = ["single", "twins", "trefoil", "crowd", "snowflake", "by_eye"]
