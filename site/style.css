@@ -35,6 +35,7 @@ h2.title { font: 600 1.45rem/1.2 var(--font-heading) }
 .masthead hgroup { margin-inline-end: auto }
 .masthead h1 { margin: 0; font-size: 1.7rem; line-height: 1.15 }
 .masthead p { margin: 0; color: var(--muted-foreground); font-size: 0.9rem }
+.masthead [role="tablist"] { flex-wrap: wrap; row-gap: 0 }
 .masthead .pause { min-width: 6.5rem }
 
 main > .alert { margin-bottom: 0.75rem }

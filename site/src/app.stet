@@ -2,6 +2,8 @@ import icons { Icon }
 import widgets/tabs
 import widgets/toasts
 import widgets/tooltips
+import ./casebook
+import ./detective { Detective }
 import ./game
 import ./lab { Lab }
 import ./learn { Learn }
@@ -31,13 +33,19 @@ claim before saving.record(_) { not game.attempt.is_practice }
 
 claim before Progress.record(_, level, outcome) { Receipt.cash returned (level, outcome) }
 
-table Mode | label: Str {
-  learn    | "Learn"
-  play     | "Puzzles"
-  lab      | "Lab"
+table Mode  | label: Str {
+  learn     | "Learn"
+  play      | "Puzzles"
+  detective | "Detective"
+  lab       | "Lab"
 }
 
-var mode = if game.is_newcomer() { Mode.learn } else { Mode.play }
+var mode = opening_mode()
+
+fn opening_mode() -> Mode {
+  if casebook.has_link() { return :detective }
+  if game.is_newcomer() { :learn } else { :play }
+}
 
 fn start_playing() {
   saving.finish_lessons()
@@ -72,6 +80,7 @@ view Page() {
         match @mode {
           :learn => <Learn on.finish={start_playing()}/>
           :play => <Play/>
+          :detective => <Detective/>
           :lab => <Lab/>
         }
       </tabs.Panel>

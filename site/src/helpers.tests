@@ -71,3 +71,15 @@ pub fn come_back(saved: Str, address: Str = "/") -> BrowserTab {
   tab.visit(address)
   tab
 }
+
+// The ticket's mysteries. X's speed is 34, and Y's is 52.
+pub const mystery_x = "/?mystery=pnrhjhcw"
+pub const mystery_y = "/?mystery=zhcxpgrv"
+
+pub fn open_filmed(address: Str, rates: [Int]) -> BrowserTab {
+  tab = open_tab(address)
+  for rate in rates { tab.click("Film at {rate}") }
+  tab
+}
+
+pub fn suspects(tab: BrowserTab) -> List<Int> { tab.texts(css(".suspect b")).map(leading_number) }

@@ -11,6 +11,10 @@ h2 { display: flex; flex-wrap: wrap; gap: 0 0.35rem; align-items: center; color:
 .rings { fill: none; stroke: var(--guess-ring, #006634); stroke-width: 8 }
 .pointer { fill: var(--tint) }
 
+.idle { grid-template-rows: auto 1fr auto; text-align: center }
+.blank { display: grid; place-items: center; border-radius: 10px; background: var(--well); color: var(--line) }
+.blank :global(svg) { width: 48px; height: 48px }
+
 .filmstrip { display: grid; grid-template-columns: repeat(auto-fit, minmax(44px, 1fr)); gap: 2px; width: 100%; max-width: max(228px, 15rem); justify-self: center }
 .filmstrip svg { width: 100%; background: var(--well); border-radius: 4px }
 /* Where five frames don't fit in a row, the first row has three, so the last isn't left alone. */

@@ -51,6 +51,15 @@ pub view Monitor(scene: Scene, camera: Camera, guess: Speed?, has_meter: Bool) {
   </section>
 }
 
+// A camera that hasn't filmed yet.
+pub view IdleMonitor(camera: Camera) {
+  <section class="monitor idle panel camera-{camera.name}" aria-label="Camera {camera.letter}">
+    <header><h2><Icon name={icons.camera}/>"Camera {camera.letter}"</h2></header>
+    <div class="blank"><Icon name={icons.camera_off}/></div>
+    <div class="meter"><p><span>"This camera is off"</span><b>"Choose a rate"</b></p></div>
+  </section>
+}
+
 view Snapshot(disc: Disc, guess: Speed?, rate: Rate, snapshot: u8) {
   <plate.Face/>
   <plate.Pattern markings={disc.markings} degrees={plate.snapshot_degrees(disc, rate, snapshot)}/>

@@ -24,7 +24,7 @@ pub view Play() {
     <LevelButtons/>
     <header>
       <h2 class="title">{game.level.title}</h2>
-      <ShareButton/>
+      <ShareButton kind="puzzle" code={game.attempt.ticket.code()}/>
     </header>
     if game.attempt.is_practice {
       <p class="muted">"Practice: a linked puzzle doesn't count"</p>

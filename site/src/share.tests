@@ -1,5 +1,7 @@
 import test_tabs { css, open_tab }
-import ./helpers { come_back, deduce, meters, offered, open_level, pick, tally }
+import ./helpers {
+  come_back, deduce, meters, mystery_x, offered, open_level, pick, suspects, tally,
+}
 
 with test_tabs
 
@@ -95,4 +97,39 @@ test "a hint promises a star only where there's one to win" {
   tab.click("Take a hint")
   expect tab.texts(css(".side p[role='status']"))
     == ["The map shows what camera A allows. The rest is up to camera B. {terms}"]
+}
+
+const mystery_practice = "Practice: a linked mystery doesn't count"
+
+test "a friend who follows a mystery's link gets it as practice, with nothing filmed" {
+  tab = open_tab("/")
+  tab.click("Detective")
+  opening = (suspects(tab), meters(tab), tab.texts(css(".pad button")))
+  tab.click(css(".pad.camera-b button:nth-of-type(1)"))
+  tab.click("Copy link")
+  expect tab.is_visible("Copied a link to this mystery.") and not tab.is_visible(mystery_practice)
+  query = (tab.copied() else "").cut('?').1 else panic("the link has no query")
+
+  friend = open_tab("/?{query}", browser: "friend")
+  expect (suspects(friend), meters(friend), friend.texts(css(".pad button"))) == opening
+  expect friend.is_visible(mystery_practice)
+  friend.click("Copy link")
+  expect (friend.copied() else "").ends_with("/?{query}")
+}
+
+test "a mangled mystery link is ignored" {
+  tab = open_tab("/?mystery=" + each("", "pnrhjhc", "pnrhjhcx", "34", "%ff"))
+  expect tab.texts(css(".title")) == ["Make it stand still"]
+  tab.click("Detective")
+  expect suspects(tab).size >= 5 and not tab.is_visible(mystery_practice)
+}
+
+test "a link to a mystery or a puzzle leaves the other tab counting" {
+  tab = open_tab(mystery_x)
+  tab.click("Puzzles")
+  pick(tab, deduce(tab))
+  expect tally(tab) == ["1 of 18", "1", "1"] and tab.address() == mystery_x
+  tab.visit("/?puzzle=4-77")
+  tab.click("Detective")
+  expect not tab.is_visible(mystery_practice)
 }

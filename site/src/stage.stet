@@ -1,5 +1,5 @@
 // The real disc, with a camera's screen on each side of it.
-import ./monitor { Monitor }
+import ./monitor { IdleMonitor, Monitor }
 import ./motion { Speed }
 import ./rig { Rig }
 import ./scene { Scene }
@@ -9,10 +9,15 @@ pub view Stage(
   guess: Speed? = none,
   is_secret: Bool = false,
   has_meters: Bool = true,
+  is_b_on: Bool = true,
 ) {
   <div id="stage" class="stage">
     <Monitor scene={scene} camera={:a} guess={guess} has_meter={has_meters}/>
     <Rig disc={scene.disc} is_secret={is_secret}/>
-    <Monitor scene={scene} camera={:b} guess={guess} has_meter={has_meters}/>
+    if is_b_on {
+      <Monitor scene={scene} camera={:b} guess={guess} has_meter={has_meters}/>
+    } else {
+      <IdleMonitor camera={:b}/>
+    }
   </div>
 }
