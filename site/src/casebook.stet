@@ -1,7 +1,7 @@
 // The state of the detective's screen.
 import random
 import router
-import ./inquiry { Inquiry }
+import ./inquiry { Credit, Inquiry }
 import ./lineup { Lineup }
 import ./motion { Rate, Speed }
 import ./mystery { Mystery }
@@ -9,7 +9,11 @@ import ./mystery_code
 
 pub var attempt = first_inquiry(linked_mystery())
 
+// Each press starts the replay afresh.
+pub var replay_count = 0
+
 pub live shown = @attempt.lineup()
+pub live debrief = @attempt.debrief()
 
 // The mystery that the page's address names, if a friend has sent one.
 fn linked_mystery() -> Mystery? { mystery_code.read(try router.query("mystery")) }
@@ -26,6 +30,24 @@ fn first_inquiry(link: Mystery?) -> Inquiry {
 
   Inquiry(link else random_mystery(none), is_practice: link is not none)
 }
+
+pub fn deal() {
+  claim not @attempt.lineup().resembles(old @attempt.lineup())
+  claim not @attempt.is_over() and not @attempt.is_practice and @attempt.films.is_empty()
+
+  @attempt = Inquiry(random_mystery(@attempt.lineup()))
+}
+
+fn end_inquiry(speed: Speed) -> Credit? { @attempt.answer(speed) }
+
+pub fn answer(speed: Speed) {
+  if end_inquiry(speed) is some(credit) { _ = credit.cash() }
+
+  // Once a linked mystery is done with, a reload shouldn't bring it back.
+  if router.query("mystery") is not none { router.replace("/") }
+}
+
+pub fn restart_replay() { @replay_count += 1 }
 
 pub fn film(rate: Rate) { @attempt.film(rate) }
 

@@ -13,3 +13,5 @@
 .suspect small { color: var(--muted-foreground); font-size: 0.75rem }
 .pad .suspect.crossed { border-color: var(--line); background: none; color: var(--muted-foreground) }
 .crossed b { font-weight: 400; text-decoration: line-through 2px var(--wrong) }
+.pad .suspect:disabled { opacity: 1 }
+.pad .suspect:is(.right, .wrong) { border-color: var(--tone); color: var(--tone) }

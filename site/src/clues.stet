@@ -6,13 +6,18 @@ import ./wording
 
 pub view RateDial() {
   live films_left = most_films - casebook.attempt.films.size
+  live showing = if casebook.debrief is some(debrief) {
+    debrief.scene.rate_b
+  } else {
+    casebook.attempt.watched
+  }
 
   <div class="pad camera-b" role="group" aria-label="Camera B's dial">
     <span>"Film with camera B, in snapshots a second"</span>
     for rate in casebook.shown.dial {
       <button
         aria-label="Film at {rate}"
-        aria-pressed={rate == casebook.attempt.watched}
+        aria-pressed={rate == @showing}
         class.filmed={casebook.attempt.films.has(rate)}
         disabled={not casebook.attempt.can_film(rate)}
         on.click={casebook.film(rate)}
@@ -21,7 +26,9 @@ pub view RateDial() {
       </button>
     }
     <span>
-      if @films_left > 0 {
+      if casebook.attempt.is_over() {
+        "Filming is over."
+      } else if @films_left > 0 {
         "{@films_left.with_noun("film", "films")} left."
       } else {
         "No films left, but you can go back to either."
@@ -50,7 +57,10 @@ view Clue(source: Str, rate: Rate) {
 
 pub view Suspects() {
   <div class="pad suspects" role="group" aria-label="Suspects">
-    <span>"Suspects, in turns a second. Press to cross out."</span>
+    <span>
+      "Suspects, in turns a second. "
+      if not casebook.attempt.is_over() { "Press to cross out." }
+    </span>
     for speed in casebook.shown.suspects { <Suspect speed={speed}/> }
   </div>
 }
@@ -58,12 +68,16 @@ pub view Suspects() {
 view Suspect(speed: Speed) {
   live is_crossed = casebook.attempt.crossed_out.has(speed)
   live passes = Disc { markings: casebook.shown.markings, speed }.passes()
+  live is_real = speed == casebook.debrief?.scene.disc.speed
 
   <button
     class="plain suspect"
     class.crossed={@is_crossed}
+    class.right={@is_real}
+    class.wrong={not @is_real and speed == casebook.attempt.guess}
     aria-label="Cross out {speed}"
     aria-pressed={@is_crossed}
+    disabled={casebook.attempt.is_over()}
     on.click={casebook.toggle_cross(speed)}
   >
     <b>"{speed}"</b>

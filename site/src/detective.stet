@@ -1,9 +1,15 @@
 // The detective's screen.
 import ./casebook
 import ./clues { Clues, RateDial, Suspects }
-import ./scene { Scene }
+import ./finding { AnswerForm, Finding, NextButton }
+import ./lineup
+import ./motion
+import ./replay { Replay, WatchButton }
+import ./scene { Camera, Scene }
 import ./share { ShareButton }
+import ./speed_map { SpeedMap }
 import ./stage { Stage }
+import ./verdict { Debrief }
 
 // While camera B is off, its rate is never shown.
 live so_far = Scene {
@@ -13,7 +19,12 @@ live so_far = Scene {
 }
 
 pub view Detective() {
-  <Stage scene={@so_far} is_secret={true} is_b_on={casebook.attempt.watched is not none}/>
+  <Stage
+    scene={casebook.debrief?.scene else @so_far}
+    guess={casebook.debrief?.rival}
+    is_secret={casebook.debrief is none}
+    is_b_on={casebook.debrief is not none or casebook.attempt.watched is not none}
+  />
   <section class="side panel" tabindex="-1">
     <header>
       <h2 class="title">"Prove the speed"</h2>
@@ -29,5 +40,28 @@ pub view Detective() {
     <RateDial/>
     <Clues/>
     <Suspects/>
+    <div role="status">if casebook.debrief is some(debrief) { <Finding debrief={debrief}/> }</div>
+    if casebook.debrief is none {
+      <AnswerForm/>
+    } else {
+      <WatchButton on.restart={casebook.restart_replay()}/>
+      <NextButton/>
+    }
   </section>
+  <div class="below">
+    if casebook.debrief is some(debrief) { <Reconstruction debrief={debrief}/> }
+  </div>
+}
+
+view Reconstruction(debrief: Debrief) {
+  live labeled = (casebook.shown.suspects.filter(speed => speed != debrief.guess) + [debrief.guess]).sorted()
+
+  <Replay key={casebook.replay_count} scene={debrief.scene} guess={debrief.rival}/>
+  <SpeedMap
+    scene={debrief.scene}
+    bottom={lineup.slowest_suspect}
+    top={motion.top_speed}
+    labeled={@labeled}
+    cameras={Camera.all}
+  />
 }

@@ -83,3 +83,8 @@ pub fn open_filmed(address: Str, rates: [Int]) -> BrowserTab {
 }
 
 pub fn suspects(tab: BrowserTab) -> List<Int> { tab.texts(css(".suspect b")).map(leading_number) }
+
+pub fn accuse(tab: BrowserTab, typed: Str) {
+  tab.type("The real speed, in turns a second", typed)
+  tab.click("Answer")
+}

@@ -2,7 +2,7 @@
 import icons { Icon }
 import ./game
 import ./question { Method, Question }
-import ./replay { Replay }
+import ./replay { Replay, WatchButton }
 import ./review { Review }
 import ./scene { Camera }
 import ./score { LevelButtons, Milestone, Tally }
@@ -35,7 +35,7 @@ pub view Play() {
     </div>
     if @is_over {
       <Review/>
-      <WatchButton/>
+      <WatchButton on.restart={game.restart_replay()}/>
       <NextButton/>
     } else {
       <Question/>
@@ -51,19 +51,6 @@ pub view Play() {
       <Method/>
     }
   </div>
-}
-
-// On a phone, the first replay plays out a screen below the verdict.
-view WatchButton() {
-  <button
-    on.click={
-      game.restart_replay()
-      Window.scroll_into_view("replay")
-    }
-  >
-    <Icon name={icons.play}/>
-    "Watch the replay"
-  </button>
 }
 
 view NextButton() {

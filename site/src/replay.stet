@@ -84,6 +84,19 @@ pub view Replay(scene: Scene, guess: Speed? = none) {
   </section>
 }
 
+// On a phone, the first replay plays out a screen below the verdict.
+pub view WatchButton(on.restart) {
+  <button
+    on.click={
+      on.restart()
+      Window.scroll_into_view("replay")
+    }
+  >
+    <Icon name={icons.play}/>
+    "Watch the replay"
+  </button>
+}
+
 view CameraReplay(scene: Scene, guess: Speed?, camera: Camera, position: Share) {
   live share = sweep.share_for(scene, camera, position)
   live rate = scene.rate(camera)

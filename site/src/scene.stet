@@ -42,11 +42,11 @@ pub fn Scene.fits_only(self, speed: Speed, camera: Camera) -> Bool {
   @fits(speed, camera) and not @fits_both(speed)
 }
 
-// The most that a camera's meter reads forward and backward, at any speed up to `top`, or 0 if it
+// The most that a camera's meter reads forward and backward, at any speed in this range, or 0 if it
 // never goes that way. A tie has no sign, so it isn't a reading either way.
-pub fn Scene.largest_readings(self, camera: Camera, top: Speed) -> (Int, Int) {
+pub fn Scene.largest_readings(self, camera: Camera, bottom: Speed, top: Speed) -> (Int, Int) {
   var forward = 0, backward = 0
-  for speed in 1..=top {
+  for speed in bottom..=top {
     match @at_speed(speed).look(camera) {
       :forward(count) => forward = max(forward, count)
       :backward(count) => backward = max(backward, count)

@@ -7,34 +7,51 @@ const row_height = 100
 const axis_depth = 62
 const tallest_bar = 32
 
-// The chart has no viewBox, and places things across by percentages, so its text never shrinks.
-fn across(place: F64, top: Speed) -> Text { "{(100.0 * place / F64(top)).to_fixed(2)}%" }
+// The speeds that the chart covers.
+data Span { bottom: Speed, top: Speed }
 
-fn middle_of(speed: Int, top: Speed) -> Text { across(F64(speed) - 0.5, top) }
+fn Span.size(self) -> Int { @top - @bottom + 1 }
+
+// The chart has no viewBox, and places things across by percentages, so its text never shrinks.
+fn across(place: F64, span: Span) -> Text { "{(100.0 * place / F64(span.size())).to_fixed(2)}%" }
+
+fn middle_of(speed: Int, span: Span) -> Text { across(F64(speed - span.bottom) + 0.5, span) }
 
 fn tip_of(drift: Int, rate: Rate) -> F64 { -F64(2 * drift * tallest_bar) / F64(rate) }
 
-fn fitting_speeds(scene: Scene, camera: Camera, top: Speed) -> Text {
+// Whether two labels would touch even on a screen that's wider than a phone's.
+fn is_tight(labeled: [Speed], span: Span) -> Bool {
+  span.size() > 40 and labeled.any(speed => labeled.any(other => other == speed + 1))
+}
+
+fn fitting_speeds(scene: Scene, camera: Camera, span: Span) -> Text {
   var speeds = List<Text>()
-  for speed in 1..=top {
+  for speed in span.bottom..=span.top {
     if scene.fits(speed, camera) { speeds.push("{speed}") }
   }
 
   speeds.join(", ")
 }
 
-pub view SpeedMap(scene: Scene, top: Speed, labeled: [Speed], cameras: [Camera]) {
+pub view SpeedMap(
+  scene: Scene,
+  top: Speed,
+  labeled: [Speed],
+  cameras: [Camera],
+  bottom: Speed = 1,
+) {
+  live span = Span { bottom, top }
   live rows_height = cameras.size * row_height
 
   <section id="speed-map" class="speed-map panel" aria-label="Speed map">
     <h2>"What every speed would look like"</h2>
     <svg height={@rows_height + 30} aria-hidden="true">
-      for speed in 1..=top {
+      for speed in bottom..=top {
         if cameras.size == Camera.all.size and scene.fits_both(speed) {
           <rect
             class="both"
-            x={across(F64(speed - 1), top)}
-            width={across(1.0, top)}
+            x={across(F64(speed - bottom), @span)}
+            width={across(1.0, @span)}
             height={@rows_height}
             rx="4"
           />
@@ -43,16 +60,16 @@ pub view SpeedMap(scene: Scene, top: Speed, labeled: [Speed], cameras: [Camera])
       for row, camera in cameras key camera {
         <g class="camera-{camera.name}" transform="translate(0 {row * row_height + axis_depth})">
           <line class="axis" x2="100%"/>
-          for speed in 1..=top {
-            <Bar scene={scene} camera={camera} speed={speed} top={top}/>
+          for speed in bottom..=top {
+            <Bar scene={scene} camera={camera} speed={speed} span={@span}/>
           }
-          <RowLabels scene={scene} camera={camera} top={top}/>
+          <RowLabels scene={scene} camera={camera} span={@span}/>
         </g>
       }
-      <g class="labels" class.crowded={top > 9}>
+      <g class="labels" class.crowded={top > 9} class.tight={is_tight(labeled, @span)}>
         for speed in labeled {
-          <line x1={middle_of(speed, top)} x2={middle_of(speed, top)} y2={@rows_height + 3}/>
-          <text x={middle_of(speed, top)} y={@rows_height + 16}>"{speed}"</text>
+          <line x1={middle_of(speed, @span)} x2={middle_of(speed, @span)} y2={@rows_height + 3}/>
+          <text x={middle_of(speed, @span)} y={@rows_height + 16}>"{speed}"</text>
         }
       </g>
     </svg>
@@ -61,14 +78,14 @@ pub view SpeedMap(scene: Scene, top: Speed, labeled: [Speed], cameras: [Camera])
     </p>
     for camera in cameras {
       <p class="fitting camera-{camera.name}">
-        "Camera {camera.letter} fits {fitting_speeds(scene, camera, top)}"
+        "Camera {camera.letter} fits {fitting_speeds(scene, camera, @span)}"
       </p>
     }
   </section>
 }
 
-view RowLabels(scene: Scene, camera: Camera, top: Speed) {
-  (forward, backward) = scene.largest_readings(camera, top)
+view RowLabels(scene: Scene, camera: Camera, span: Span) {
+  (forward, backward) = scene.largest_readings(camera, span.bottom, span.top)
   rate = scene.rate(camera)
 
   <text class="name" y={-tallest_bar - 12}>"Camera {camera.letter}"</text>
@@ -79,11 +96,11 @@ view RowLabels(scene: Scene, camera: Camera, top: Speed) {
   </g>
 }
 
-view Bar(scene: Scene, camera: Camera, speed: Speed, top: Speed) {
+view Bar(scene: Scene, camera: Camera, speed: Speed, span: Span) {
   live rate = scene.rate(camera)
   live disc = scene.at_speed(speed).disc
   live tip = tip_of(@disc.drift(@rate), @rate)
-  live x = middle_of(speed, top)
+  live x = middle_of(speed, span)
 
   <g class="bar" class.fits={scene.fits(speed, camera)}>
     <line x1={@x} x2={@x} y1={if @disc.look(@rate) == :flipping { -@tip } else { 0.0 }} y2={@tip}/>

@@ -1,6 +1,7 @@
 // The page's numbers and looks, put into words.
 import ./motion { Disc, Look, Rate, Speed, Way }
 import ./puzzle { Puzzle }
+import ./verdict { Evidence }
 
 pub table seeming(way: Way) -> Str {
   :still    => "Seems to stand still"
@@ -33,6 +34,21 @@ fn briefly(look: Look) -> Text {
     :forward(count) => "{count} forward"
     :backward(count) => "{count} backward"
     :flipping => "both ways at once"
+  }
+}
+
+// As in "16 and 52 fit your evidence too".
+pub fn also_fitting(speeds: [Speed]) -> Text {
+  last = speeds.last() else panic("a lucky verdict has another speed")
+  rest = speeds[..speeds.size - 1].map(speed => "{speed}").join(", ")
+  if rest.is_empty() { "{last} fits your evidence too" } else { "{rest} and {last} fit your evidence too" }
+}
+
+pub fn ruling_out(evidence: Evidence?) -> Text {
+  match evidence {
+    some(:camera_a) => "Camera A rules out"
+    some(:film(rate)) => "Your film at {rate} rules out"
+    none => "Nothing that you saw rules out"
   }
 }
 
@@ -69,3 +85,4 @@ expect working(Disc { markings: 3, speed: 23 }, 10) == "69 − 7 × 10 = −1"
 expect briefly(:still) == "a standstill"
 expect reading(:backward(1)) == "−1 marking a second"
 expect reading(:forward(3)) == "+3 markings a second"
+expect also_fitting([7]) == "7 fits your evidence too"

@@ -1,0 +1,8 @@
+form { display: grid; grid-template-columns: minmax(0, 1fr) auto; gap: 0.4rem }
+label, form p { grid-column: 1 / -1 }
+input, form button { height: 2.75rem }
+form p { color: var(--wrong) }
+
+.lucky { --tone: var(--gold) }
+.sure, .note { margin-top: 0.6rem }
+.note { color: var(--muted-foreground); font-size: 0.8rem }
