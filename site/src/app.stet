@@ -5,6 +5,7 @@ import widgets/tooltips
 import ./casebook
 import ./detective { Detective }
 import ./game
+import ./inquiry { Credit, Inquiry }
 import ./lab { Lab }
 import ./learn { Learn }
 import ./plate
@@ -14,9 +15,9 @@ import ./progress { Progress }
 import ./round { Receipt, Round }
 import ./saving
 
-// Nothing on the page takes away a star. Only these two functions save. That all they do is call a
+// Nothing on the page takes away a star. Only these three functions save. That all they do is call a
 // method of Progress, which has to keep what has been won, is only tested (score.tests).
-claim never uses Storage.set except [saving.record, saving.finish_lessons]
+claim never uses Storage.set except [saving.record, saving.finish_lessons, saving.record_proof]
 
 // A round is recorded once. Only its answer makes a Receipt, and only recording it uses that up.
 claim never uses Receipt.cash except [saving.record]
@@ -32,6 +33,20 @@ claim before saving.record(receipt) {
 claim before saving.record(_) { not game.attempt.is_practice }
 
 claim before Progress.record(_, level, outcome) { Receipt.cash returned (level, outcome) }
+
+// A mystery counts at most once, by its one Credit, and a linked one never.
+claim never uses Credit.cash except [saving.record_proof]
+claim never uses Progress.record_proof except [saving.record_proof]
+claim never uses Inquiry.answer except [casebook.end_inquiry]
+claim never uses Inquiry.new except [casebook.first_inquiry, casebook.deal]
+
+claim before saving.record_proof(credit) {
+  casebook.attempt.is_proved()
+    and not casebook.attempt.is_practice
+    and credit.is_one_film == (casebook.attempt.films.size == 1)
+}
+
+claim before Progress.record_proof(_, is_one_film) { Credit.cash returned is_one_film }
 
 table Mode  | label: Str {
   learn     | "Learn"

@@ -6,6 +6,7 @@ import ./lineup { Lineup }
 import ./motion { Rate, Speed }
 import ./mystery { Mystery }
 import ./mystery_code
+import ./saving
 
 pub var attempt = first_inquiry(linked_mystery())
 
@@ -38,10 +39,17 @@ pub fn deal() {
   @attempt = Inquiry(random_mystery(@attempt.lineup()))
 }
 
-fn end_inquiry(speed: Speed) -> Credit? { @attempt.answer(speed) }
+fn end_inquiry(speed: Speed) -> Credit? {
+  // There's a credit just when this proves the mystery that's on the page, and that mystery counts.
+  claim (result is not none)
+    == (not old @attempt.is_over() and @attempt.is_proved() and not @attempt.is_practice)
+  claim if result is some(credit) { credit.is_one_film == (@attempt.films.size == 1) }
+
+  @attempt.answer(speed)
+}
 
 pub fn answer(speed: Speed) {
-  if end_inquiry(speed) is some(credit) { _ = credit.cash() }
+  if end_inquiry(speed) is some(credit) { saving.record_proof(take credit) }
 
   // Once a linked mystery is done with, a reload shouldn't bring it back.
   if router.query("mystery") is not none { router.replace("/") }

@@ -6,6 +6,7 @@ import ./lineup
 import ./motion
 import ./replay { Replay, WatchButton }
 import ./scene { Camera, Scene }
+import ./score { ProofTally }
 import ./share { ShareButton }
 import ./speed_map { SpeedMap }
 import ./stage { Stage }
@@ -47,6 +48,7 @@ pub view Detective() {
       <WatchButton on.restart={casebook.restart_replay()}/>
       <NextButton/>
     }
+    <ProofTally/>
   </section>
   <div class="below">
     if casebook.debrief is some(debrief) { <Reconstruction debrief={debrief}/> }

@@ -32,11 +32,13 @@ pub fn offered(tab: BrowserTab) -> List<Int> { tab.texts(css(".choice > b")).map
 
 // The offered speeds that would put a camera's second snapshot where its filmstrip shows it. This
 // goes by the drawing alone, as a player would.
-pub fn fitting(tab: BrowserTab, camera: Str) -> List<Int> {
+pub fn fitting(tab: BrowserTab, camera: Str) -> List<Int> { fitting_among(tab, camera, offered(tab)) }
+
+pub fn fitting_among(tab: BrowserTab, camera: Str, speeds: [Int]) -> List<Int> {
   rate = leading_number(tab.texts(css(".monitor.{camera} .rate"))[0])
   gap = 360.0 / F64(tab.count(css(".{camera} .screen .marking")))
   drawn = degrees(tab, ".{camera} .filmstrip > :nth-child(2) .pattern")
-  offered(tab).filter(speed => {
+  speeds.filter(speed => {
     gaps_apart = (360.0 * F64(speed) / F64(rate) - drawn) / gap
     (gaps_apart - gaps_apart.round()).abs() < 0.001
   })
@@ -87,4 +89,29 @@ pub fn suspects(tab: BrowserTab) -> List<Int> { tab.texts(css(".suspect b")).map
 pub fn accuse(tab: BrowserTab, typed: Str) {
   tab.type("The real speed, in turns a second", typed)
   tab.click("Answer")
+}
+
+// The dial's rates, with the sure one first. It's worked out from the page, as a player would.
+pub fn rates_by_use(tab: BrowserTab) -> List<Int> {
+  markings = tab.count(css(".camera-a .screen .marking"))
+  speeds = suspects(tab)
+  tab.texts(css(".pad.camera-b button"))
+    .map(leading_number)
+    .sorted_by(rate => -Set.of(speeds.map(speed => speed * markings % rate)).size)
+}
+
+// Films at these rates, and returns the suspects that fit all their filmstrips.
+pub fn investigate(tab: BrowserTab, rates: [Int]) -> List<Int> {
+  var left = suspects(tab)
+  for rate in rates {
+    tab.click("Film at {rate}")
+    left = fitting_among(tab, "camera-b", left)
+  }
+
+  left
+}
+
+pub fn prove_with(tab: BrowserTab, film_count: Int) {
+  [speed] = investigate(tab, rates_by_use(tab)[..film_count]) else panic("no rate was sure")
+  accuse(tab, "{speed}")
 }

@@ -61,6 +61,10 @@ pub fn Inquiry.debrief(self) -> Debrief? {
   verdict.debrief(@hidden, @films, try @guess)
 }
 
+pub spec fn Inquiry.is_proved(self) -> Bool {
+  @guess is some(speed) and is_only_fit(@hidden, @films, speed)
+}
+
 // Whether she can film at this rate, or go back to its film.
 pub fn Inquiry.can_film(self, rate: Rate) -> Bool {
   not @is_over()

@@ -2,6 +2,7 @@
 // change here is one call of a method of Progress, all of which are proved to keep what she has
 // won.
 import storage
+import ./inquiry { Credit }
 import ./progress { Progress }
 import ./round { Receipt }
 
@@ -36,4 +37,10 @@ pub fn record(take receipt: Receipt) -> Bool {
   (level, outcome) = receipt.cash()
   look_for_damage()
   @slot.change(it => it.record(level, outcome))
+}
+
+pub fn record_proof(take credit: Credit) {
+  is_one_film = credit.cash()
+  look_for_damage()
+  @slot.change(it => it.record_proof(is_one_film))
 }

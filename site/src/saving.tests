@@ -118,6 +118,11 @@ test "whichever parts are damaged or absent, all the others are shown, and saved
   if not whole.add("has_learned", "{has_learned}", "1", edit rng) { has_learned = false }
   best = max(best, streak)
 
+  var proved = rng.below(9), with_one_film = rng.below(9)
+  if not whole.add("proved", "{proved}", "true", edit rng) { proved = 0 }
+  if not whole.add("with_one_film", "{with_one_film}", "true", edit rng) { with_one_film = 0 }
+  proved = max(proved, with_one_film)
+
   tab = come_back(whole.text())
   expect tab.is_visible("Make it stand still") == (not has_learned and stars.sum() == 0)
   tab.click("Puzzles")
@@ -132,4 +137,6 @@ test "whichever parts are damaged or absent, all the others are shown, and saved
     and tally(tab)[1..] == ["{streak + 1}", "{max(best, streak + 1)}"]
   expect (tab.stored(:local, "progress") else "").contains(`"has_learned":` + "{has_learned}")
   expect not tab.is_visible(notice)
+  tab.click("Detective")
+  expect tally(tab) == ["{proved}", "{with_one_film}"]
 }

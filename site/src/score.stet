@@ -1,4 +1,4 @@
-// The levels, with the stars that each has earned, and the streak.
+// The levels, with the stars that each has earned, the streak, and the detective's score.
 import icons { Icon }
 import ./game
 import ./levels { Level }
@@ -34,6 +34,13 @@ pub view Tally() {
     </span>
     <span>"Streak " <b>"{saving.standing.streak}"</b></span>
     <span>"Best " <b>"{saving.standing.best_streak}"</b></span>
+  </p>
+}
+
+pub view ProofTally() {
+  <p class="tally">
+    <span>"Proved " <b>"{saving.standing.proved}"</b></span>
+    <span>"With one film " <b>"{saving.standing.with_one_film}"</b></span>
   </p>
 }
 
