@@ -15,8 +15,8 @@ import ./progress { Progress }
 import ./round { Receipt, Round }
 import ./saving
 
-// Nothing on the page takes away a star. Only these three functions save. That all they do is call a
-// method of Progress, which has to keep what has been won, is only tested (score.tests).
+// Nothing on the page takes away a star. Only these three functions save. That all they do is call
+// a method of Progress, which has to keep what has been won, is only tested (score.tests).
 claim never uses Storage.set except [saving.record, saving.finish_lessons, saving.record_proof]
 
 // A round is recorded once. Only its answer makes a Receipt, and only recording it uses that up.

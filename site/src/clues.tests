@@ -53,3 +53,11 @@ test "a mystery outlasts visits to the other tabs" {
   for step in ["Puzzles", "Level 2", "Lab", "Learn", "Detective"] { tab.click(step) }
   expect tab.screen() == before and clues(tab).size == 2 and tab.count(css(".crossed")) == 1
 }
+
+test "the page explains the goal, and how to choose a rate" {
+  tab = open_tab(mystery_x)
+  expect tab.has_text(css(".side"), "Film with camera B until only one fits, and then name it.")
+  expect tab.texts(css(".method b"))[2] == "Choose a rate that splits them"
+  tab.click("Puzzles")
+  expect tab.texts(css(".method b"))[2] == "Check both cameras"
+}

@@ -4,6 +4,7 @@ import ./clues { Clues, RateDial, Suspects }
 import ./finding { AnswerForm, Finding, NextButton }
 import ./lineup
 import ./motion
+import ./question { Method }
 import ./replay { Replay, WatchButton }
 import ./scene { Camera, Scene }
 import ./score { ProofTally }
@@ -35,13 +36,15 @@ pub view Detective() {
       <p class="muted">"Practice: a linked mystery doesn't count"</p>
     }
     <p>
-      "Every suspect fits camera A. Choose camera B's rate so that only one is left. "
-      "You have two films, but at one rate on the dial, a single film is sure to do."
+      "Every suspect fits camera A. Film with camera B until only one fits, and then name it. "
+      "You have two films, but one rate on the dial is sure to tell all the suspects apart."
     </p>
     <RateDial/>
     <Clues/>
     <Suspects/>
-    <div role="status">if casebook.debrief is some(debrief) { <Finding debrief={debrief}/> }</div>
+    <div role="status">
+      if casebook.debrief is some(debrief) { <Finding debrief={debrief}/> }
+    </div>
     if casebook.debrief is none {
       <AnswerForm/>
     } else {
@@ -51,12 +54,17 @@ pub view Detective() {
     <ProofTally/>
   </section>
   <div class="below">
-    if casebook.debrief is some(debrief) { <Reconstruction debrief={debrief}/> }
+    if casebook.debrief is some(debrief) {
+      <Reconstruction debrief={debrief}/>
+    } else {
+      <Method is_for_detective={true}/>
+    }
   </div>
 }
 
 view Reconstruction(debrief: Debrief) {
-  live labeled = (casebook.shown.suspects.filter(speed => speed != debrief.guess) + [debrief.guess]).sorted()
+  live labeled =
+    (casebook.shown.suspects.filter(speed => speed != debrief.guess) + [debrief.guess]).sorted()
 
   <Replay key={casebook.replay_count} scene={debrief.scene} guess={debrief.rival}/>
   <SpeedMap

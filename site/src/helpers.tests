@@ -32,7 +32,9 @@ pub fn offered(tab: BrowserTab) -> List<Int> { tab.texts(css(".choice > b")).map
 
 // The offered speeds that would put a camera's second snapshot where its filmstrip shows it. This
 // goes by the drawing alone, as a player would.
-pub fn fitting(tab: BrowserTab, camera: Str) -> List<Int> { fitting_among(tab, camera, offered(tab)) }
+pub fn fitting(tab: BrowserTab, camera: Str) -> List<Int> {
+  fitting_among(tab, camera, offered(tab))
+}
 
 pub fn fitting_among(tab: BrowserTab, camera: Str, speeds: [Int]) -> List<Int> {
   rate = leading_number(tab.texts(css(".monitor.{camera} .rate"))[0])

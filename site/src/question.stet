@@ -67,7 +67,7 @@ view Choice(speed: Speed) {
   </li>
 }
 
-pub view Method() {
+pub view Method(is_for_detective: Bool = false) {
   <section class="panel method" aria-label="How to work it out">
     <h2>"How to work it out"</h2>
     <ol>
@@ -82,11 +82,20 @@ pub view Method() {
         "If two are equally near, it's a tie, and it goes both ways."
         <i>"At 9 snapshots a second:" <br/> "26 − 3 × 9 = −1"</i>
       </li>
-      <li>
-        <b>"Check both cameras"</b>
-        "Plus is forward, and minus is backward. Every wrong speed fits one camera, so try the other too."
-        <i>"At 12 snapshots a second:" <br/> "26 − 2 × 12 = +2"</i>
-      </li>
+      if is_for_detective {
+        <li>
+          <b>"Choose a rate that splits them"</b>
+          "Two suspects look alike if their markings a second differ by a multiple of the rate. "
+          "At the sure rate, no two do."
+          <i>"26 and 44 differ by 18:" <br/> "alike at 6, but not at 7"</i>
+        </li>
+      } else {
+        <li>
+          <b>"Check both cameras"</b>
+          "Plus is forward, and minus is backward. Every wrong speed fits one camera, so try the other too."
+          <i>"At 12 snapshots a second:" <br/> "26 − 2 × 12 = +2"</i>
+        </li>
+      }
     </ol>
   </section>
 }

@@ -41,7 +41,11 @@ fn briefly(look: Look) -> Text {
 pub fn also_fitting(speeds: [Speed]) -> Text {
   last = speeds.last() else panic("a lucky verdict has another speed")
   rest = speeds[..speeds.size - 1].map(speed => "{speed}").join(", ")
-  if rest.is_empty() { "{last} fits your evidence too" } else { "{rest} and {last} fit your evidence too" }
+  if rest.is_empty() {
+    "{last} fits your evidence too"
+  } else {
+    "{rest} and {last} fit your evidence too"
+  }
 }
 
 pub fn ruling_out(evidence: Evidence?) -> Text {
