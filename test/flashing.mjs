@@ -2,7 +2,7 @@
 // Rule 4, as Chromium paints it: snapshots replace each other without any bright flashing. The
 // page repeats each second, so this films one second of each scene, and measures its pixels.
 import { withBrowser } from "./support/browser.mjs"
-import { film, findScreens, lab, pixelsOf } from "./support/film.mjs"
+import { accuse, busiestMystery, film, findScreens, inOrder, lab, mysteryX, pixelsOf } from "./support/film.mjs"
 import { densestShare, flashingPixels, mostFlashing } from "./support/light.mjs"
 
 const framesASecond = 60
@@ -31,6 +31,14 @@ const scenes = [
   { name: "a puzzle on a phone", address: "/?puzzle=6-8", size: phone },
   { name: "a wrong answer's rings", address: "/?puzzle=5-8", setUp: (tab) => tab.click("9 turns a second") },
   { name: "a paused page", size: phone, setUp: pause, isPaused: true },
+  { name: "a mystery, with camera B off", address: busiestMystery, size: phone },
+  { name: "a mystery's rings, slipping on both screens", address: busiestMystery, setUp: inOrder("Film at 16", accuse("60")) },
+  {
+    name: "a mystery that's proved on a paused page",
+    address: mysteryX,
+    setUp: inOrder("Pause", "Film at 14", accuse("34"), (tab) => tab.nextFrame(500)),
+    isPaused: true,
+  },
   {
     name: "screens that are made to blink",
     size: phone,

@@ -47,6 +47,6 @@ async function checkFrames(open, mode, textSize) {
 await withBrowser(process.env.SITE, async (open) => {
   for (const textSize of textSizes) {
     await checkRings(open, textSize)
-    for (const mode of ["Learn", "Puzzles", "Lab"]) await checkFrames(open, mode, textSize)
+    for (const mode of ["Learn", "Puzzles", "Detective", "Lab"]) await checkFrames(open, mode, textSize)
   }
 })

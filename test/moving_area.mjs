@@ -2,6 +2,7 @@
 // Rule 4, whatever the speeds and rates. flashing.mjs films a few settings, and measures what does
 // flash. This measures all that could: every pixel that a turning marking or ring can reach.
 import { textSizes, withBrowser } from "./support/browser.mjs"
+import { accuse, busiestMystery } from "./support/film.mjs"
 import { densestShare, mostFlashing } from "./support/light.mjs"
 
 const [narrowest, widest, widthStep] = [360, 2000, 20]
@@ -23,6 +24,7 @@ const scenes = [
     count: 6,
     setUp: (tab) => tab.click("9 turns a second"),
   },
+  { name: "an answered mystery", address: busiestMystery, count: 6, setUp: accuse("60") },
 ]
 
 // This runs in the page. It gives the ellipse that each drawing's markings and rings sweep. They

@@ -1,6 +1,8 @@
 // Tests of the page as a whole.
 import test_tabs { BrowserTab, css, open_tab, wait }
-import ./helpers { deduce, open_lab, open_level, pick }
+import ./helpers {
+  accuse, deduce, meters, mystery_x, open_filmed, open_lab, open_level, pick, prove_with,
+}
 
 with test_tabs
 
@@ -46,6 +48,24 @@ test "a double click neither skips the replay nor answers the next puzzle" {
   expect not asked.any(box => box.overlaps(next))
 }
 
+test "a double click neither skips a mystery's verdict nor spends a film on the next" {
+  set_time_limit(120s)
+  tab = open_filmed(mystery_x, [14])
+  tab.resize(1280, 1200)
+  asked = tab.bounding_boxes(css(".side button"))
+  accuse(tab, "34")
+  next = tab.bounding_box("Next mystery")
+  expect not asked.any(box => box.overlaps(next))
+}
+
+test "on a paused page, X can be proved from its filmstrips and meters" {
+  tab = open_tab(mystery_x)
+  tab.click("Pause")
+  prove_with(tab, 1)
+  expect meters(tab) == ["+1 marking a second", "−4 markings a second"]
+  expect tab.is_visible("Proved: it's 34.") and tab.is_visible("Play replay")
+}
+
 test "the keyboard keeps its place when the choices and the Next button go" {
   tab = open_level(1)
   tab.press_in("{deduce(tab)} turns a second", "enter")
@@ -56,7 +76,7 @@ test "the keyboard keeps its place when the choices and the Next button go" {
 
 test "clicking about at random breaks nothing" {
   set_time_limit(120s)
-  tab = open_tab(each("/", "/?puzzle=5-7"))
+  tab = open_tab(each("/", "/?puzzle=5-7", mystery_x))
   tab.set_frame_rate(4)
   tab.run_random_steps(80)
 }

@@ -12,10 +12,29 @@ export const lab = (speed, markings, rateA, rateB) => async (tab) => {
   await tab.slide("Camera B's snapshots a second", rateB)
 }
 
+export const mysteryX = "/?mystery=pnrhjhcw", mysteryY = "/?mystery=zhcxpgrv"
+
+// Six markings at 59, with camera A at 20, and three markings at 59, with nine suspects.
+export const busiestMystery = "/?mystery=hspqgzqg", longestMystery = "/?mystery=vhtwzcgv"
+
+export const accuse = (typed) => async (tab) => {
+  await tab.run((typed) => {
+    const field = document.querySelector("form input")
+    field.value = typed
+    field.dispatchEvent(new Event("input", { bubbles: true }))
+  }, typed)
+  await tab.click("Answer")
+}
+
+// Each step is a button's label, or a function.
+export const inOrder = (...steps) => async (tab) => {
+  for (const step of steps) await (typeof step === "string" ? tab.click(step) : step(tab))
+}
+
 // This runs in the page. It gives each screen's box in the display's pixels.
 export function findScreens() {
   const zoomed = ({ x, y, width, height }) => new DOMRect(...[x, y, width, height].map((n) => n * devicePixelRatio))
-  return [...document.querySelectorAll(".monitor")].map((monitor) => ({
+  return [...document.querySelectorAll(".monitor:has(.screen)")].map((monitor) => ({
     name: monitor.ariaLabel,
     rate: Number(monitor.querySelector(".rate b").textContent),
     hasRings: monitor.querySelector(".rings") !== null,
