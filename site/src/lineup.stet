@@ -20,7 +20,7 @@ pub type Lineup {
   // Camera A's picture hops, by at most a third of a gap.
   claim @look_a is :forward(count) | :backward(count) and 3 * count <= @rate_a
   // The suspects are the speeds from 7 to 60 that fit camera A, lowest first.
-  claim every speed: Speed {
+  claim every speed in 1..=60 {
     @suspects.has(speed) == (speed >= 7 and look_of(@markings, speed, @rate_a) == @look_a)
   }
   claim 5 <= @suspects.size <= 9 and rises(@suspects)
@@ -29,6 +29,18 @@ pub type Lineup {
   // Exactly one rate on the dial is sure.
   claim @dial.has(@sure_rate)
   claim every rate in @dial { is_sure(@markings, @suspects, rate) == (rate == @sure_rate) }
+
+// The prover asks for an example, to know that those claims can all be met.
+pub spec fn some_lineup() -> Lineup {
+  Lineup {
+    markings: 4,
+    rate_a: 9,
+    look_a: :forward(1),
+    suspects: [7, 16, 25, 34, 43, 52],
+    dial: [8, 10, 12, 14, 16],
+    sure_rate: 14,
+  }
+}
 
 pub spec fn rises(numbers: [Int]) -> Bool {
   every later in 0..numbers.size {
