@@ -7,9 +7,11 @@ A frosted disc spins above magnets, too fast to follow. Two cameras take snapsho
 - **Detective** lets you choose camera B's rate. Camera A leaves five to nine suspects. Film at up to two of the dial's five rates, cross out suspects, and type the speed. The verdict is *proved*, *lucky* or *wrong*, and the replay runs the real speed beside a rival. The browser keeps how many you've proved, and how many of those with one film.
 - **Lab** lets you set the speed, the markings and both cameras.
 
+Two mysteries to try have four markings, camera A at 9, and a dial of 8, 10, 12, 14 and 16. X, whose speed is 34, is at `/?mystery=pnrhjhcw`, and Y, whose speed is 52, is at `/?mystery=zhcxpgrv`. A linked mystery is practice. It outlasts a reload, with nothing filmed, until it's answered.
+
 The map shows what every speed would look like. Each row is labeled with its camera, 0, and the largest reading that it has each way. A tie has no sign, so it isn't one.
 
-Any right answer earns a star, up to three for a level. One without a hint adds to your streak, and a wrong one ends it. The browser keeps both. A puzzle that's opened from a link is practice, and changes neither. Pause stops the motion, and the page starts paused if your device asks for reduced motion. Each camera's filmstrip is enough to play from then. Resume carries on a replay that Pause stopped, but not one that had ended, or that you had stopped or dragged.
+In Puzzles, any right answer earns a star, up to three for a level. One without a hint adds to your streak, and a wrong one ends it. The browser keeps both. A puzzle that's opened from a link is practice, and changes neither. Pause stops the motion, and the page starts paused if your device asks for reduced motion. Each camera's filmstrip is enough to play from then. Resume carries on a replay that Pause stopped, but not one that had ended, or that you had stopped or dragged.
 
 It's written in Stet, whose pages are experimental. It has been tried only in Chromium. You need Node 22.15 or later.
 
@@ -69,12 +71,21 @@ These stop at whole numbers. Turning them into angles, and drawing those, is onl
 - The opening round is practice just when it's given a link, a dealt round never is, and no handler records a practice round. Finding the link in the page's address is only tested. (app.stet, game.stet)
 - An answer that counts gives one receipt, which can't be copied or dropped. Any handler that records a result has to use up a receipt, and records that receipt's outcome, at the level of the round on the page, which is over by then. Only two functions make a round, one for the page's opening and one for a deal, and a deal never repeats the scene before it. (app.stet, game.stet)
 - Recording adds one star for a right answer, up to three, at that level alone, and moves the streak as described above. Finishing the lessons changes neither. No method of the saved progress takes away a star or lowers the best streak, and its saved text reads back as it was. (progress.stet)
-- No handler or task writes to the browser's storage, except through the two functions in saving.stet. (app.stet)
+- No handler or task writes to the browser's storage, except through the three functions in saving.stet. (app.stet)
 
-These stop in two places:
+**Mysteries**
 
-- Each function in saving.stet makes one change, which calls one method. That's only tested, since a claim can't see into Stet's storage. So is that game.stet never goes back to an earlier round, or makes the opening one again.
-- The browser can still lose stars, if its storage is cleared or damaged past reading, or if two tabs save within a few milliseconds of each other.
+- Every mystery keeps rules 12 and 13, apart from the two parts about chance. This is checked on every deal and every link: the proof is that no other mystery gets past the check. The next mystery keeps rule 19. (lineup.stet, mystery.stet, casebook.stet)
+- One film at the sure rate proves any mystery, and an answer with no film never does. The verdict, the speeds or the evidence that it names, the rival and camera B's rate are as rules 15 and 16 say, and one of the replay's two cameras always tells the rival from the real speed. Reading what she types, and putting the verdict into words, are only tested. (verdict.stet)
+- She has at most two films, at different rates on the dial, and going back to one costs nothing. No method changes a mystery once it's answered. (inquiry.stet)
+- Until she answers, the speed is private, and the page is given a stand-in: the lowest speed that fits her evidence. The stand-in, the suspects, the dial and the rates that she may film would be the same for any other speed that fits. That the page uses the link's code only for "Copy link" is only tested. (inquiry.stet)
+- A proved verdict gives one credit, which can't be copied or dropped, unless the mystery is practice. Any handler that adds to the score uses up a credit, and does so only when the mystery on the page is proved and isn't practice. The opening mystery is practice just when it's given a link, and a dealt one never is. Finding the link in the address is only tested. (app.stet, casebook.stet, inquiry.stet)
+- Recording a proof adds one to Proved, and to With one film if she filmed once, up to 4,294,967,295, and changes nothing else. No method of the saved progress lowers either. (progress.stet)
+
+The claims about saving stop in two places:
+
+- Each function in saving.stet makes one change, which calls one method. That's only tested, since a claim can't see into Stet's storage. So is that game.stet and casebook.stet never go back to an earlier round or mystery, or make the opening one again.
+- The browser can still lose stars or proofs, if its storage is cleared or damaged past reading, or if two tabs save within a few milliseconds of each other.
 
 The claims about handlers and vars rest on Stet's model of a page, which is experimental.
 
@@ -82,11 +93,15 @@ The claims about handlers and vars rest on Stet's model of a page, which is expe
 
 - Rule 6. The tests record what 5,000 links to each level open, which takes in every scene that can be dealt, and the page itself opens a link to each level. (ticket.tests, share.tests)
 - That a deal always finds a puzzle, and that the answer has no favorite place in the list. All six million links were dealt once, by hand.
+- Rule 18. All 125,414 mysteries that the rules allow are made, and their codes are read back and recorded. A sample is tried with each letter changed, dropped, added or swapped. (mystery.tests, mystery_code.tests)
+- That a mystery's deal ends, and favors no suspect and no place on the dial, over 80,000 deals. (mystery.tests)
+- Rule 14 on the page itself: X and Y have the same markup and pixels through the same steps. (test/secret.mjs)
 - All that's drawn or written: the screens, meters, replay, chart and explanations are read back and compared with answers worked out by hand, and every sum that the replay can write is checked. One test checks that forward is clockwise once the styles have been applied, and another wins the whole game from the drawings alone. The icons and colors have only been looked at.
 - Rule 9, on 60 drawn mixes of sound, damaged and absent parts. (saving.tests)
-- Rule 10, by a walk through the lessons, a puzzle of each level and the lab. (test/narrow.mjs)
+- Rule 10, by a walk through the lessons, a puzzle of each level, mysteries with each verdict and the lab. (test/narrow.mjs)
+- Rule 11, in windows up to 2,000 pixels wide and at each size of text, and the rings' thickness. (test/legible.mjs)
 - The controls, and saved progress: in two tabs, with the storage full, and as earlier versions saved it.
-- Rule 4. One test checks that no frame's markup is blank, faded or covered, and another fails at any new animation, transition or filter in the project's style sheets. test/flashing.mjs films eight scenes in Chromium, for a second each, and measures their pixels:
+- Rule 4. One test checks that no frame's markup is blank, faded or covered, and another fails at any new animation, transition or filter in the project's style sheets. test/flashing.mjs films eleven scenes in Chromium, for a second each, and measures their pixels:
   - A screen changes only when a snapshot comes, and nothing changes around its pattern. Nothing at all moves on a paused page.
   - A screen's average brightness swings by at most 1%, or 4% while a wrong speed's rings slip over the markings.
   - At most a quarter of any 341 by 256 pixels flashes more than three times a second, which is the area that WCAG 2.3.1 allows. test/zoomed_flashing.mjs measures that for the lab's busiest settings, from 100% to 400% zoom, and finds no pixel that flashes.
@@ -97,7 +112,9 @@ The claims about handlers and vars rest on Stet's model of a page, which is expe
 
 - The pictures aren't strictly needed. In every puzzle, the answer is the one choice that looks the same as each of the others to one camera or the other. So it can be worked out from the rates, the markings and the choices alone. Preventing that would take other deals, and so new levels (rule 6).
 - She can copy a dealt puzzle's or mystery's link, learn its answer as practice in another tab, and then score it.
-- Rule 4 is kept up to 400% zoom. So that it can't flash, a turning marking has a contrast of only about 2.6 to 1 with the face.
+- Rule 4 is kept up to 400% zoom. So that it can't flash, a turning marking has a contrast of only about 2.6 to 1 with the face. The rings can't be brighter either, so they're thick.
+- A link's code is scrambled, and not encrypted. Anyone who reads mystery_code.stet can work out the speed.
+- A tab that's still running the page from before Detective drops Proved and With one film when it saves.
 
 ## The code
 
@@ -105,9 +122,9 @@ The page is all in site/src, and the scripts that film and measure it are in tes
 
 | | |
 |-|-|
-| Rules, with no vars or views | motion, scene, shutter, sweep, puzzle, levels, ticket, round, progress, lessons, wording |
-| State | playback, game, saving |
+| Rules, with no vars or views | motion, scene, shutter, sweep, puzzle, levels, ticket, round, lineup, mystery, mystery_code, verdict, inquiry, progress, lessons, wording |
+| State | playback, game, casebook, saving |
 | Drawings | plate, monitor, rig, stage, dial, replay, speed_map |
-| Screens and their parts | app, learn, play, question, review, score, share, lab, slider |
+| Screens and their parts | app, learn, play, question, review, detective, clues, finding, score, share, lab, slider |
 
 It uses Stet's look, with its alert, and its tabs, toasts, tooltips and icons. It has no table, dialog, menu or shortcut that another part would fit.
