@@ -13,6 +13,15 @@ const walks = [
   { name: "an answer", steps: [accuse("16")], sameFor: 1 },
 ]
 
+// This runs in the page. The real disc's bobbing can jump to any phase if time is stopped just as it
+// begins, even between two visits to one mystery. So it's held at one moment for each picture.
+function holdAnimations() {
+  for (const animation of document.getAnimations().filter((each) => each instanceof CSSAnimation)) {
+    animation.pause()
+    animation.currentTime = 1000
+  }
+}
+
 // What the page holds at its start and after each step.
 async function record(open, address, steps) {
   const tab = await open(address, [1280, 900])
@@ -25,6 +34,7 @@ async function record(open, address, steps) {
       frames.push(await tab.run(() => document.documentElement.outerHTML + JSON.stringify(localStorage)))
     }
 
+    await tab.run(holdAnimations)
     records.push({ markup: frames.join(), pixels: await tab.screenshot() })
   }
 
