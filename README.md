@@ -101,7 +101,7 @@ The claims about handlers and vars rest on Stet's model of a page, which is expe
 - Rule 10, by a walk through the lessons, a puzzle of each level, mysteries with each verdict and the lab. (test/narrow.mjs)
 - Rule 11, in windows up to 2,000 pixels wide and at each size of text, and the rings' thickness. (test/legible.mjs)
 - The controls, and saved progress: in two tabs, with the storage full, and as earlier versions saved it.
-- Rule 4. One test checks that no frame's markup is blank, faded or covered, and another fails at any new animation, transition or filter in the project's style sheets. test/flashing.mjs films eleven scenes in Chromium, for a second each, and measures their pixels:
+- Rule 4. One test checks that no frame's markup is blank, faded or covered, and another fails at any new animation, transition or filter in the project's style sheets. test/flashing.mjs and test/mystery_flashing.mjs film eleven scenes in Chromium, for a second each, and measure their pixels:
   - A screen changes only when a snapshot comes, and nothing changes around its pattern. Nothing at all moves on a paused page.
   - A screen's average brightness swings by at most 1%, or 4% while a wrong speed's rings slip over the markings.
   - At most a quarter of any 341 by 256 pixels flashes more than three times a second, which is the area that WCAG 2.3.1 allows. test/zoomed_flashing.mjs measures that for the lab's busiest settings, from 100% to 400% zoom, and finds no pixel that flashes.
