@@ -4,7 +4,7 @@ A frosted disc spins above magnets, too fast to follow. Two cameras take snapsho
 
 - **Learn** has four slow lessons, in which you set the speed yourself.
 - **Puzzles** has six levels of three stars each. Pick a speed, and cross out others as you go. A slow replay then fills in the turns between two snapshots, and runs any wrong choice beside the real speed, from the start each time that it's picked. "Watch the replay" brings it into view and starts it afresh. A hint shows what camera A allows. The last level has no meters. "Copy link" sends a puzzle to a friend.
-- **Detective** lets you choose camera B's rate. Camera A leaves five to nine suspects. Film at up to two of the dial's five rates, cross out suspects, and type the speed. The verdict is *proved*, *lucky* or *wrong*, and the replay runs the real speed beside a rival. The browser keeps how many you've proved, and how many of those with one film.
+- **Detective** lets you choose camera B's rate. Camera A leaves five to nine suspects. Film at up to two of the dial's five rates, cross out suspects, and type the speed. The verdict is *proved*, *lucky* or *wrong*, and the replay runs the real speed beside a rival. The browser keeps how many you've proved, how many of those with one film, and the mystery that you haven't answered yet.
 - **Lab** lets you set the speed, the markings and both cameras.
 
 Two mysteries to try have four markings, camera A at 9, and a dial of 8, 10, 12, 14 and 16. X, whose speed is 34, is at `/?mystery=pnrhjhcw`, and Y, whose speed is 52, is at `/?mystery=zhcxpgrv`. A linked mystery is practice. It outlasts a reload, with nothing filmed, until it's answered.
@@ -44,7 +44,12 @@ In Detective:
 16. The rival is her speed if it's wrong, else the lowest other that fits her evidence, else the lowest other suspect. Camera B shows her first film that rules out the rival, or else the sure rate.
 17. Only a proved verdict adds to Proved, and to With one film if she filmed once. Neither ever falls, and stars and streaks are untouched. A mystery counts at most once, and a linked one never.
 18. Every mystery that rules 12 and 13 allow has a lasting link, which doesn't spell out its speed. A mangled link is ignored.
-19. The next mystery differs in its markings, camera A's rate or its suspects. If only its speed had to differ, the suspects wouldn't be equally likely.
+19. When "Next mystery" deals, the new one differs from the last in its markings, camera A's rate or its suspects. If only its speed had to differ, the suspects wouldn't be equally likely.
+20. A reload, or a later visit, changes nothing in a dealt mystery that she hasn't answered, apart from a half-typed answer. It keeps its speed, its dial, her films in order, the one that camera B shows and her crosses, and it still counts. Once it's answered, it never comes back. It doesn't change which of the four tabs the page opens on.
+21. A linked mystery isn't kept, and hers waits meanwhile. "Next mystery" brings hers back, even if it's like the linked one, and so does a visit without the link.
+22. A kept mystery that can't be read gives way to a new one, with no notice. If the browser won't save a change, she plays on with no notice, and a reload deals a new one, so that it can't give her a film back.
+23. The browser's tabs share the kept mystery, with its two films and its one answer. When it's answered in one, or the storage is cleared, the others get a new one.
+24. Keeping a mystery never costs her a star, a streak or a score. It's saved apart from them, and gives up its room if they need it.
 
 ## What's proved
 
