@@ -57,7 +57,8 @@ pub view Finding(debrief: Debrief) {
     }
   </p>
   <p class="note">
-    "The rings on the screens show where the markings would be at {debrief.rival}."
+    "The rings on the screens show where the markings would be at "
+    "{wording.turns_a_second(debrief.rival)}."
   </p>
 }
 

@@ -57,6 +57,12 @@ test "a lucky answer names the others that fit" {
   expect tab.has_text(css(".sure"), "You didn't film at 14, but camera B now shows it.")
 }
 
+test "the note on the rings says that its number is a speed" {
+  tab = answered(mystery_x, [8], 34)
+  expect tab.texts(css(".side .note"))
+    == ["The rings on the screens show where the markings would be at 16 turns a second."]
+}
+
 test "a wrong answer gets the first evidence against it" {
   (guess, against, rate_b) = each(
     (25, "Your film at 8 rules out", 8),

@@ -9,7 +9,8 @@ pub view Review() {
   </ul>
   <p class="note">
     if game.compared is some(speed) {
-      "The rings on the screens show where the markings would be at {speed}. "
+      "The rings on the screens show where the markings would be at "
+      "{wording.turns_a_second(speed)}. "
     }
     "Pick a wrong speed to replay it beside the real one."
   </p>

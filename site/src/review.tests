@@ -25,6 +25,15 @@ test "every wrong choice is explained" {
   ]
 }
 
+test "the note on the rings says that its number is a speed" {
+  tab = open_tab("/?puzzle=4-77")
+  pick(tab, 22)
+  expect tab.texts(css(".side .note")) == [
+    "The rings on the screens show where the markings would be at 22 turns a second. "
+      + "Pick a wrong speed to replay it beside the real one.",
+  ]
+}
+
 test "the replay opens on the player's own mistake" {
   tab = answer_with(28)
   expect tab.texts(css(".choice.wrong > b")) == ["28"]
