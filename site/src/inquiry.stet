@@ -1,5 +1,6 @@
 // One attempt at a mystery. It's answered once, and nothing changes after that. The mystery is
-// private, so until then, only `code` can tell the page more than her evidence does.
+// private, so until then, only its code can tell the page more than her evidence does.
+import json { Json }
 import ./lineup { Lineup, slowest_suspect }
 import ./motion { Disc, Rate, Speed }
 import ./mystery { Mystery, fits_evidence }
@@ -31,7 +32,8 @@ pub type Inquiry {
 }
   claim @films.size <= 2 and (@films.size < 2 or @films[0] != @films[1])
   claim every rate in @films { @hidden.lineup.dial.has(rate) }
-  claim if @watched is some(rate) { @films.has(rate) }
+  claim if @watched is some(rate) { @films.has(rate) } else { @films.is_empty() }
+  claim every speed in @crossed_out { @hidden.lineup.suspects.has(speed) }
   claim if @guess is some(speed) { speed >= 7 }
   // No method swaps the mystery, makes practice count, forgets a film, or changes an inquiry that's
   // over.
@@ -92,7 +94,7 @@ pub fn Inquiry.film(edit self, rate: Rate) {
 pub fn Inquiry.toggle_cross(edit self, speed: Speed) {
   claim identical(self, Inquiry { ..old self, crossed_out: @crossed_out })
 
-  if @is_over() { return }
+  if @is_over() or not @hidden.lineup.suspects.has(speed) { return }
   if @crossed_out.has(speed) {
     @crossed_out.retain(other => other != speed)
   } else {
@@ -123,6 +125,42 @@ pub fn Inquiry.answer(edit self, speed: Speed) -> Credit? {
   @guess = speed
   if @is_practice or verdict.judge(@hidden, @films, speed) != :proved { return none }
   Credit { is_one_film: @films.size == 1 }
+}
+
+// What the browser keeps. The mystery goes by its link's code, which doesn't spell out the speed.
+// The lists have no defaults, so that damage can't give her films back.
+data Notes { code: Text, films: List<Rate>, watched: Rate?, crossed_out: List<Speed> }
+
+Notes is Json { is_saved = true }
+
+// The text to keep, if this is a dealt mystery that she hasn't answered.
+pub fn Inquiry.notes(self) -> Text? {
+  claim (result is none) == (@is_practice or @is_over())
+
+  if @is_practice or @is_over() { return none }
+  json.encode(Notes { code: @code(), films: @films, watched: @watched, crossed_out: @crossed_out })
+}
+
+// Returns none if the text can't be read, or tells of something that she couldn't have done.
+pub fn resume(text: Str) -> Inquiry? {
+  claim if result is some(resumed) { not resumed.is_practice and not resumed.is_over() }
+
+  Notes { code, films, watched, crossed_out } = try json.try_decode<Notes>(text)
+  hidden = try mystery_code.read(code)
+  is_possible = films.size <= most_films
+    and (films.size < 2 or films[0] != films[1])
+    and films.all(rate => hidden.lineup.dial.has(rate))
+    and (if watched is some(rate) { films.has(rate) } else { films.is_empty() })
+    and crossed_out.all(speed => hidden.lineup.suspects.has(speed))
+  if not is_possible { return none }
+  Inquiry { hidden, is_practice: false, films, watched, crossed_out }
+}
+
+// Her notes bring back just what she had. That every code reads back is tested, for each mystery
+// that there is (mystery_code.tests).
+pub proof fn notes_read_back(attempt: Inquiry) {
+  require mystery_code.read(attempt.code()) == attempt.hidden
+  claim if attempt.notes() is some(text) { resume(text) == attempt }
 }
 
 // The disc that the page draws until she answers. It has the lowest speed that fits her evidence,

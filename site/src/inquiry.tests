@@ -72,3 +72,43 @@ test "the stand-in has the real disc's snapshots, and is the same for each speed
     expect stand_ins.size == 1
   }
 }
+
+// A browser may hold this text from today on, so it has to go on being read.
+const notes_on_x = `{"code":"pnrhjhcw","films":[16,8],"watched":16,"crossed_out":[52,7]}`
+
+test "her notes name the mystery by its code, and bring back all that she did" {
+  var attempt = Inquiry(mystery.example(34))
+  expect resume(attempt.notes() else "") == attempt
+  for rate in [16, 8, 16] { attempt.film(Rate(rate)) }
+  for speed in [52, 25, 7, 25, 8] { attempt.toggle_cross(Speed(speed)) }
+  expect attempt.notes() == notes_on_x and resume(notes_on_x) == attempt
+}
+
+test "there are no notes on a linked mystery, or on one that's answered" {
+  expect Inquiry(mystery.example(34), is_practice: true).notes() is none
+  var attempt = Inquiry(mystery.example(34))
+  _ = cashed(edit attempt, 7)
+  expect attempt.notes() is none
+}
+
+test "notes are refused if they tell of something that she couldn't have done" {
+  (sound, damaged) = each(
+    ("pnrhjhcw", "pnrhjhcx"),
+    ("[16,8]", "[16,8,14]"),
+    ("[16,8]", "[16,16]"),
+    ("[16,8]", "[16,9]"),
+    ("[16,8]", "[16,0]"),
+    ("[16,8]", "[8]"),
+    ("[16,8]", "[]"),
+    (`"watched":16,`, ""),
+    (`"films":[16,8],"watched":16,`, ""),
+    ("[52,7]", "[52,8]"),
+    ("[52,7]", "null"),
+  )
+
+  expect resume(notes_on_x.replace(sound, damaged)) is none
+}
+
+test "notes that are cut short are refused" {
+  for size in 0..notes_on_x.size { expect resume(notes_on_x[..size]) is none }
+}
