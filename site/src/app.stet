@@ -6,6 +6,7 @@ import ./casebook
 import ./detective { Detective }
 import ./game
 import ./inquiry { Credit, Inquiry }
+import ./keeping
 import ./lab { Lab }
 import ./learn { Learn }
 import ./plate
@@ -15,9 +16,15 @@ import ./progress { Progress }
 import ./round { Receipt, Round }
 import ./saving
 
-// Nothing on the page takes away a star. Only these three functions save. That all they do is call
-// a method of Progress, which has to keep what has been won, is only tested (score.tests).
-claim never uses Storage.set except [saving.record, saving.finish_lessons, saving.record_proof]
+// Nothing on the page takes away a star. Only saving's three functions save her progress. That all
+// they do is call a method of Progress, which has to keep what has been won, is only tested
+// (score.tests). The fourth claims to write no key but the kept mystery's.
+claim never uses Storage.set except [
+  saving.record,
+  saving.finish_lessons,
+  saving.record_proof,
+  keeping.store,
+]
 
 // A round is recorded once. Only its answer makes a Receipt, and only recording it uses that up.
 claim never uses Receipt.cash except [saving.record]
@@ -38,7 +45,8 @@ claim before Progress.record(_, level, outcome) { Receipt.cash returned (level, 
 claim never uses Credit.cash except [saving.record_proof]
 claim never uses Progress.record_proof except [saving.record_proof]
 claim never uses Inquiry.answer except [casebook.end_inquiry]
-claim never uses Inquiry.new except [casebook.first_inquiry, casebook.deal]
+claim never uses Inquiry.new except [casebook.first_inquiry, casebook.next_inquiry]
+claim never uses inquiry.resume except [keeping.find]
 
 claim before saving.record_proof(credit) {
   casebook.attempt.is_proved()

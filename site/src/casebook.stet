@@ -2,19 +2,23 @@
 import random
 import router
 import ./inquiry { Credit, Inquiry }
+import ./keeping
 import ./lineup { Lineup }
 import ./motion { Rate, Speed }
 import ./mystery { Mystery }
 import ./mystery_code
 import ./saving
 
-pub var attempt = first_inquiry(linked_mystery())
+pub var attempt = first_inquiry(linked_mystery(), keeping.find())
 
 // Each press starts the replay afresh.
 pub var replay_count = 0
 
 pub live shown = @attempt.lineup()
 pub live debrief = @attempt.debrief()
+
+// A mystery is kept from the start, since she may do her sums before she films.
+task keep_first_inquiry { keeping.keep(@attempt) }
 
 // The mystery that the page's address names, if a friend has sent one.
 fn linked_mystery() -> Mystery? { mystery_code.read(try router.query("mystery")) }
@@ -26,17 +30,35 @@ fn random_mystery(last: Lineup?) -> Mystery {
   mystery.deal(last, edit rng)
 }
 
-fn first_inquiry(link: Mystery?) -> Inquiry {
-  claim result.is_practice == (link is not none) and result.films.is_empty()
+fn first_inquiry(link: Mystery?, kept: Inquiry?) -> Inquiry {
+  claim if link is some(linked) {
+    result == Inquiry(linked, is_practice: true)
+  } else if kept is some(hers) {
+    result == hers
+  } else {
+    not result.is_practice and result.films.is_empty()
+  }
 
-  Inquiry(link else random_mystery(none), is_practice: link is not none)
+  if link is some(linked) { return Inquiry(linked, is_practice: true) }
+  kept else Inquiry(random_mystery(none))
 }
 
-pub fn deal() {
-  claim not @attempt.lineup().resembles(old @attempt.lineup())
-  claim not @attempt.is_over() and not @attempt.is_practice and @attempt.films.is_empty()
+fn next_inquiry(take last: Lineup, kept: Inquiry?) -> Inquiry {
+  claim if kept is some(hers) {
+    result == hers
+  } else {
+    not result.lineup().resembles(last) and result.films.is_empty()
+  }
 
-  @attempt = Inquiry(random_mystery(@attempt.lineup()))
+  kept else Inquiry(random_mystery(last))
+}
+
+// Brings back her own mystery if one is waiting, and otherwise deals another.
+pub fn move_on() {
+  claim not @attempt.is_over() and not @attempt.is_practice
+
+  @attempt = next_inquiry(@attempt.lineup(), keeping.find())
+  keeping.keep(@attempt)
 }
 
 fn end_inquiry(speed: Speed) -> Credit? {
@@ -49,7 +71,9 @@ fn end_inquiry(speed: Speed) -> Credit? {
 }
 
 pub fn answer(speed: Speed) {
-  if end_inquiry(speed) is some(credit) { saving.record_proof(take credit) }
+  earned = end_inquiry(speed)
+  keeping.keep(@attempt)
+  if take earned is some(credit) { saving.record_proof(take credit) }
 
   // Once a linked mystery is done with, a reload shouldn't bring it back.
   if router.query("mystery") is not none { router.replace("/") }
@@ -57,6 +81,12 @@ pub fn answer(speed: Speed) {
 
 pub fn restart_replay() { @replay_count += 1 }
 
-pub fn film(rate: Rate) { @attempt.film(rate) }
+pub fn film(rate: Rate) {
+  @attempt.film(rate)
+  keeping.keep(@attempt)
+}
 
-pub fn toggle_cross(speed: Speed) { @attempt.toggle_cross(speed) }
+pub fn toggle_cross(speed: Speed) {
+  @attempt.toggle_cross(speed)
+  keeping.keep(@attempt)
+}

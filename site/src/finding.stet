@@ -66,7 +66,7 @@ pub view NextButton() {
   <button
     class="primary"
     on.click={
-      casebook.deal()
+      casebook.move_on()
       Window.scroll_into_view("stage")
     }
   >

@@ -1,4 +1,4 @@
-// The player's progress, as the browser keeps it. No other code may save (app.stet), and each
+// The player's progress, as the browser keeps it. No other code may save it (app.stet), and each
 // change here is one call of a method of Progress, all of which are proved to keep what she has
 // won.
 import storage

@@ -1,0 +1,225 @@
+import test_tabs { BrowserTab, css, open_blank_tab, open_tab }
+import ./helpers {
+  accuse, come_back, investigate, mystery_x, prove_with, rates_by_use, suspects, tally,
+}
+
+with test_tabs
+
+const field = "The real speed, in turns a second"
+const practice = "Practice: a linked mystery doesn't count"
+const scored = `{"has_learned":true,"stars":{"single":3},"streak":2,"best_streak":4,"proved":2,"with_one_film":1}`
+
+// Five markings at 40, with camera A at 9. The first rate on its dial isn't sure.
+const five_markings = "jndkhbtv"
+
+fn open_detective() -> BrowserTab {
+  tab = open_tab("/")
+  tab.click("Detective")
+  tab
+}
+
+fn reload(tab: BrowserTab) {
+  tab.reload()
+  tab.click("Detective")
+}
+
+fn dial(tab: BrowserTab) -> List<Text> { tab.texts(css(".pad.camera-b button")) }
+
+fn films(tab: BrowserTab) -> List<Text> { tab.texts(css(".clues .camera-b")) }
+
+fn crosses(tab: BrowserTab) -> List<Text> { tab.texts(css(".crossed b")) }
+
+fn verdict(tab: BrowserTab) -> Text { tab.texts(css(".verdict b")).join("").cut(':').0 }
+
+// Her link's code, which stands for the whole mystery, speed and all.
+fn code(tab: BrowserTab) -> Text {
+  tab.click("Copy link")
+  (tab.copied() else "").cut('=').1 else panic("the link has no code")
+}
+
+fn is_fresh(tab: BrowserTab) -> Bool {
+  films(tab) == []
+    and crosses(tab) == []
+    and verdict(tab) == ""
+    and tab.count(css(".camera-b .pattern")) == 0
+    and tab.has_text(css(".side"), "2 films left.")
+}
+
+fn has_notice(tab: BrowserTab) -> Bool {
+  tab.texts(css("[role='alert']")).any(text => not text.is_blank())
+}
+
+test "a mystery is kept before she has done anything" {
+  tab = open_detective()
+  (before, named) = (tab.screen(), code(tab))
+  tab.reload()
+  expect tab.texts(css(".title")) == ["Make it stand still"]
+  tab.click("Detective")
+  expect tab.screen() == before and code(tab) == named
+  expect is_fresh(tab) and not tab.is_visible(practice)
+}
+
+test "her films, the one that she's watching and her crosses are kept, but not her typing" {
+  tab = open_detective()
+  (first, last) = (dial(tab)[0], dial(tab)[4])
+  (lowest, highest) = (suspects(tab)[0], suspects(tab).reversed()[0])
+  for rate in [last, first, last] { tab.click("Film at {rate}") }
+  for speed in [lowest, highest] { tab.click("Cross out {speed}") }
+  tab.type(field, "1")
+  readings = films(tab)
+  reload(tab)
+  reload(tab)
+  expect films(tab) == readings
+  expect readings.map(film => copy film.cut(':').0) == ["Film at {last}", "Film at {first}"]
+  expect tab.texts(css(".camera-b .rate")) == ["{last} snapshots a second"]
+  expect dial(tab).filter(rate => tab.is_enabled("Film at {rate}")) == [first, last]
+  expect crosses(tab) == ["{lowest}", "{highest}"] and tab.value(field) == ""
+  tab.click("Cross out {highest}")
+  reload(tab)
+  expect crosses(tab) == ["{lowest}"]
+}
+
+test "a mystery still counts on a later visit, and is gone once it's answered" {
+  earlier = open_detective()
+  named = code(earlier)
+  [speed] = investigate(earlier, rates_by_use(earlier)[..1]) else panic("no rate was sure")
+  earlier.close()
+  tab = open_detective()
+  accuse(tab, "{speed}")
+  expect verdict(tab) == "Proved" and tally(tab) == ["1", "1"]
+  reload(tab)
+  expect tally(tab) == ["1", "1"] and is_fresh(tab) and code(tab) != named
+}
+
+test "a mystery that she guessed at is gone too, and the next is kept" {
+  tab = open_detective()
+  named = code(tab)
+  accuse(tab, "{suspects(tab)[0]}")
+  if each(true, false) { tab.click("Next mystery") } else { reload(tab) }
+  next = code(tab)
+  reload(tab)
+  expect next != named and code(tab) == next and is_fresh(tab)
+}
+
+test "a reload gives no film back" {
+  tab = open_detective()
+  rates = rates_by_use(tab)
+  tab.click("Film at {rates[1]}")
+  reload(tab)
+  expect tab.has_text(css(".side"), "1 film left.")
+  prove_with(tab, 1)
+  expect tally(tab) == ["1", "0"]
+}
+
+// Opens Detective for a player whose own mystery is this one.
+fn open_kept(named: Str) -> BrowserTab {
+  tab = open_blank_tab()
+  tab.store(:local, "mystery", `{"code":"` + named + `","films":[],"crossed_out":[]}`)
+  tab.visit("/")
+  tab.click("Detective")
+  tab
+}
+
+// Hers comes back even if it's Y, which looks just like X.
+test "her own mystery waits while she plays a linked one, which isn't kept" {
+  named = each(five_markings, "zhcxpgrv")
+  tab = open_kept(named)
+  expect tab.count(css(".camera-a .screen .marking")) == if named == five_markings { 5 } else { 4 }
+  tab.click("Film at {dial(tab)[0]}")
+  hers = films(tab)
+
+  tab.visit(mystery_x)
+  expect tab.is_visible(practice) and is_fresh(tab)
+  tab.click("Film at 8")
+  tab.reload()
+  expect tab.is_visible(practice) and is_fresh(tab)
+  tab.click("Film at 8")
+  if each(true, false) {
+    accuse(tab, "34")
+    expect verdict(tab) == "Lucky"
+    tab.click("Next mystery")
+  } else {
+    tab.visit("/")
+    tab.click("Detective")
+  }
+
+  expect code(tab) == named and films(tab) == hers and not tab.is_visible(practice)
+  prove_with(tab, 1)
+  expect tally(tab) == ["1", "0"]
+}
+
+test "a linked mystery never becomes hers, even if she has none" {
+  tab = open_tab(mystery_x)
+  tab.click("Film at 14")
+  tab.click("Cross out 7")
+  expect tab.stored_keys(:local) == []
+  tab.visit("/")
+  tab.click("Detective")
+  expect is_fresh(tab) and code(tab) != "pnrhjhcw"
+}
+
+test "a damaged mystery gives way to a new one, with no notice and no loss" {
+  tab = come_back(scored)
+  expect tally(tab) == ["3 of 18", "2", "4"]
+  tab.click("Detective")
+  expect is_fresh(tab) and tally(tab) == ["2", "1"]
+  tab.click("Film at {dial(tab)[0]}")
+  tab.store(:local, "mystery", each("", "[", "null", "\{}", `{"code":"pnrhjhcw"}`))
+  tab.reload()
+  expect tally(tab) == ["3 of 18", "2", "4"] and not has_notice(tab)
+  tab.click("Detective")
+  expect is_fresh(tab) and tally(tab) == ["2", "1"] and not has_notice(tab)
+  expect tab.stored(:local, "progress") == scored
+  expect tab.stored_keys(:local) == ["mystery", "progress"]
+
+  named = code(tab)
+  reload(tab)
+  expect code(tab) == named
+}
+
+test "damaged progress doesn't cost her the mystery" {
+  tab = open_detective()
+  tab.click("Film at {dial(tab)[0]}")
+  hers = films(tab)
+  tab.store(:local, "progress", "[")
+  reload(tab)
+  expect films(tab) == hers and has_notice(tab)
+}
+
+test "with the storage full, she plays as she did before" {
+  tab = open_blank_tab()
+  tab.set_storage_full(each(true, false))
+  tab.visit("/")
+  tab.click("Detective")
+  tab.set_storage_full(true)
+  named = code(tab)
+  [speed] = investigate(tab, rates_by_use(tab)[..1]) else panic("no rate was sure")
+  tab.click("Cross out {suspects(tab)[0]}")
+  expect films(tab).size == 1 and crosses(tab).size == 1 and not has_notice(tab)
+  accuse(tab, "{speed}")
+  expect verdict(tab) == "Proved" and tally(tab) == ["1", "1"]
+  tab.click("Next mystery")
+  expect is_fresh(tab) and code(tab) != named
+}
+
+test "a mystery that has been answered or filmed with the storage full doesn't come back" {
+  tab = open_detective()
+  named = code(tab)
+  tab.set_storage_full(true)
+  reload(tab)
+  reload(tab)
+  expect code(tab) == named
+  if each(true, false) { accuse(tab, "7") } else { tab.click("Film at {dial(tab)[0]}") }
+  reload(tab)
+  expect is_fresh(tab) and code(tab) != named
+}
+
+test "a mystery is kept again once there's room" {
+  tab = open_detective()
+  tab.set_storage_full(true)
+  tab.click("Film at {dial(tab)[0]}")
+  tab.set_storage_full(false)
+  tab.click("Film at {dial(tab)[1]}")
+  reload(tab)
+  expect films(tab).size == 2
+}
