@@ -1,6 +1,7 @@
 // The state of the detective's screen.
 import random
 import router
+import storage
 import ./inquiry { Credit, Inquiry }
 import ./keeping
 import ./lineup { Lineup }
@@ -16,6 +17,8 @@ pub var replay_count = 0
 
 pub live shown = @attempt.lineup()
 pub live debrief = @attempt.debrief()
+
+live other_tabs = storage.watch(keeping.key, on.outside_change: _ = catch_up())
 
 // A mystery is kept from the start, since she may do her sums before she films.
 task keep_first_inquiry { keeping.keep(@attempt) }
@@ -61,6 +64,15 @@ pub fn move_on() {
   keeping.keep(@attempt)
 }
 
+// Takes in what other tabs have done, and returns whether the same mystery is still on the page. A
+// tab that was asleep has heard nothing, so each of her steps begins with this.
+fn catch_up() -> Bool {
+  if not keeping.is_behind() { return true }
+  code = @attempt.code()
+  move_on()
+  @attempt.code() == code
+}
+
 fn end_inquiry(speed: Speed) -> Credit? {
   // There's a credit just when this proves the mystery that's on the page, and that mystery counts.
   claim (result is not none)
@@ -71,6 +83,7 @@ fn end_inquiry(speed: Speed) -> Credit? {
 }
 
 pub fn answer(speed: Speed) {
+  if not catch_up() { return }
   earned = end_inquiry(speed)
   keeping.keep(@attempt)
   if take earned is some(credit) { saving.record_proof(take credit) }
@@ -82,11 +95,13 @@ pub fn answer(speed: Speed) {
 pub fn restart_replay() { @replay_count += 1 }
 
 pub fn film(rate: Rate) {
+  if not catch_up() { return }
   @attempt.film(rate)
   keeping.keep(@attempt)
 }
 
 pub fn toggle_cross(speed: Speed) {
+  if not catch_up() { return }
   @attempt.toggle_cross(speed)
   keeping.keep(@attempt)
 }

@@ -1,9 +1,15 @@
 // The dealt mystery that she hasn't answered, as the browser keeps it. It has a key of its own, so
 // that no damage to it can touch her progress. It isn't in a slot, which would keep a copy of
 // damaged text, and would leave an old value saved when a new one doesn't fit.
+//
+// A mystery is either kept, and shared by all the tabs, or belongs to just one of them. A tab that
+// takes it out of the storage has it to itself, and the others give it up. So it counts only once.
 import ./inquiry { Inquiry }
 
-const key = "mystery"
+pub const key = "mystery"
+
+// The notes on the page's mystery, as this tab last kept them. It's none if that one isn't kept.
+var shared: Text? = none
 
 fn stored() -> Text? { Storage.get(:local, key) }
 
@@ -19,14 +25,25 @@ pub fn find() -> Inquiry? {
   inquiry.resume(try stored())
 }
 
+// Whether another tab has played on with the page's mystery, or has taken it away. Damage is no
+// reason to stop her, and her next step mends it.
+pub fn is_behind() -> Bool {
+  @shared is not none and stored() != @shared and (stored() is none or find() is not none)
+}
+
 // Brings the browser up to date with the mystery on the page, and forgets one that's answered.
 pub fn keep(attempt: Inquiry) {
   // Hers waits while a linked one is on the page.
   claim if attempt.is_practice { store never called }
 
   if attempt.is_practice { return }
-  notes = attempt.notes()
+
+  // One that couldn't be kept doesn't push out another that has been kept since.
+  @shared = none
+  kept = find()
+  if kept is some(other) and other.code() != attempt.code() { return }
 
   // If there's no room, the older notes have to go, or a reload would give her a film back.
-  if notes != stored() and not store(notes) { _ = store(none) }
+  if kept != attempt and not store(attempt.notes()) { _ = store(none) }
+  @shared = stored()
 }
