@@ -1,7 +1,7 @@
 #!/usr/bin/env node
 // No screen scrolls sideways in a window 320 pixels wide. A page test can't set the size of the text.
 import { textSizes, withBrowser } from "./support/browser.mjs"
-import { accuse, lab, longestMystery, mysteryX } from "./support/film.mjs"
+import { accuse, lab, longestMystery, mysteryX, solve } from "./support/film.mjs"
 
 const size = [320, 640]
 
@@ -12,18 +12,6 @@ const saveDamagedProgress = (tab) => tab.run(() => {
   localStorage.setItem("progress", newValue)
   dispatchEvent(new StorageEvent("storage", { key: "progress", newValue, storageArea: localStorage }))
 })
-
-// Picks the choice that fits both filmstrips.
-const solve = async (tab) => tab.click(await tab.run(() => {
-  const fits = (speed) => [...document.querySelectorAll(".monitor")].every((monitor) => {
-    const rate = Number(monitor.querySelector(".rate b").textContent)
-    const markings = monitor.querySelectorAll(".screen .marking").length
-    const drawn = monitor.querySelectorAll(".filmstrip .pattern")[1].transform.baseVal[0].angle
-    return speed * markings % rate === Math.round(drawn * rate * markings / 360)
-  })
-
-  return [...document.querySelectorAll(".choice")].find((choice) => fits(parseInt(choice.ariaLabel))).ariaLabel
-}))
 
 // A step is a button's label, or a function. The page is measured after each.
 const lessons = [6, 7, 3, 9].flatMap((speed, at) => [`Lesson ${at + 1}`, "Speed 2", `Speed ${speed}`])

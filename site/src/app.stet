@@ -57,7 +57,10 @@ claim before saving.record_proof(credit) {
 // Other tabs may have the same mystery. So it's answered only after a look at what they've done,
 // and it's scored only after it has been taken from them.
 claim before casebook.end_inquiry(_) { last casebook.catch_up returned true }
-claim before saving.record_proof(_) { any keeping.keep(attempt) returned _ { attempt.is_over() } }
+
+claim before saving.record_proof(_) {
+  any keeping.keep(attempt) returned _ { attempt.is_over() }
+}
 
 claim before Progress.record_proof(_, is_one_film) { Credit.cash returned is_one_film }
 

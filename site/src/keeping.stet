@@ -47,3 +47,11 @@ pub fn keep(attempt: Inquiry) {
   if kept != attempt and not store(attempt.notes()) { _ = store(none) }
   @shared = stored()
 }
+
+// Gives the kept mystery's room to something that matters more, and puts it back if it still fits.
+pub fn make_room_for(save: fn()) {
+  notes = stored() else return
+  _ = store(none)
+  save()
+  if not store(notes) and @shared == notes { @shared = none }
+}

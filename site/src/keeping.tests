@@ -1,7 +1,8 @@
 import random
 import test_tabs { BrowserTab, css, open_blank_tab, open_tab }
 import ./helpers {
-  accuse, come_back, investigate, mystery_x, prove_with, rates_by_use, suspects, tally,
+  accuse, come_back, deduce, investigate, mystery_x, pick, prove_with, rates_by_use, suspects,
+  tally,
 }
 
 with test_tabs
@@ -317,6 +318,23 @@ test "a mystery that couldn't be kept belongs to one tab, and doesn't push out t
   expect tally(one) == ["1", "1"] and named != "pnrhjhcw"
   reload(other)
   expect code(other) == named and films(other) == hers
+}
+
+test "a sleeping tab that makes room for a star doesn't get back a mystery that she has answered" {
+  tab = open_kept("pnrhjhcw")
+  tab.click("Film at 14")
+  is_answered = each(true, false)
+  if is_answered {
+    tab.store(:local, "mystery", x_filmed.replace("pnrhjhcw", "zhcxpgrv"), is_heard: false)
+  }
+
+  tab.set_storage_full(true)
+  tab.click("Puzzles")
+  pick(tab, deduce(tab))
+  expect tally(tab) == ["1 of 18", "1", "1"]
+  tab.click("Detective")
+  accuse(tab, "34")
+  expect tally(tab) == if is_answered { ["0", "0"] } else { ["1", "1"] }
 }
 
 type Step = film | cross | answer | reload | link | switch_tab

@@ -1,8 +1,9 @@
 // The player's progress, as the browser keeps it. No other code may save it (app.stet), and each
 // change here is one call of a method of Progress, all of which are proved to keep what she has
-// won.
+// won. The only other is a second try at saving, which changes nothing.
 import storage
 import ./inquiry { Credit }
+import ./keeping
 import ./progress { Progress }
 import ./round { Receipt }
 
@@ -27,20 +28,32 @@ fn look_for_damage() {
   if is_damaged() { @has_dropped = true }
 }
 
+// If the storage is full, what she has won comes before the kept mystery. The slot still holds the
+// change that it couldn't save.
+fn retry_if_full() {
+  if @slot.has_failed {
+    keeping.make_room_for(() => @slot.change(_ => {}))
+  }
+}
+
 pub fn finish_lessons() {
   look_for_damage()
   @slot.change(it => it.finish_lessons())
+  retry_if_full()
 }
 
 // Returns whether this earned the level's last star.
 pub fn record(take receipt: Receipt) -> Bool {
   (level, outcome) = receipt.cash()
   look_for_damage()
-  @slot.change(it => it.record(level, outcome))
+  is_last_star = @slot.change(it => it.record(level, outcome))
+  retry_if_full()
+  is_last_star
 }
 
 pub fn record_proof(take credit: Credit) {
   is_one_film = credit.cash()
   look_for_damage()
   @slot.change(it => it.record_proof(is_one_film))
+  retry_if_full()
 }

@@ -83,22 +83,28 @@ async function openTab(send, url, size, { textSize = 16, zoom = 1 } = {}) {
     return call("Emulation.setDeviceMetricsOverride", { width, height, deviceScaleFactor: zoom, mobile: false })
   }
 
+  // Opens the address, or opens it afresh.
+  async function load() {
+    await call("Page.navigate", { url })
+    await run(async () => {
+      for (let tries = 0; !document.querySelector(".screen"); tries++) {
+        if (tries === 3000) throw new Error("the page drew no screens")
+        await new Promise((resolve) => setTimeout(resolve, 20))
+      }
+    })
+
+    await call("Animation.setPlaybackRate", { playbackRate: 0 })
+  }
+
   await call("Page.enable")
   await call("Page.addScriptToEvaluateOnNewDocument", { source: `(${stopTime})()` })
   await resize(size)
   await call("Page.setFontSizes", { fontSizes: { standard: textSize } })
-  await call("Page.navigate", { url })
-  await run(async () => {
-    for (let tries = 0; !document.querySelector(".screen"); tries++) {
-      if (tries === 3000) throw new Error("the page drew no screens")
-      await new Promise((resolve) => setTimeout(resolve, 20))
-    }
-  })
-
-  await call("Animation.setPlaybackRate", { playbackRate: 0 })
+  await load()
   return {
     run,
     resize,
+    load,
     nextFrame: (milliseconds) => run((milliseconds) => nextFrame(milliseconds), milliseconds),
     click: (label) => run(async (label) => {
       const hasLabel = (button) => (button.ariaLabel ?? button.textContent) === label

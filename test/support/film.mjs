@@ -26,6 +26,18 @@ export const accuse = (typed) => async (tab) => {
   await tab.click("Answer")
 }
 
+// Picks the choice that fits both filmstrips.
+export const solve = async (tab) => tab.click(await tab.run(() => {
+  const fits = (speed) => [...document.querySelectorAll(".monitor")].every((monitor) => {
+    const rate = Number(monitor.querySelector(".rate b").textContent)
+    const markings = monitor.querySelectorAll(".screen .marking").length
+    const drawn = monitor.querySelectorAll(".filmstrip .pattern")[1].transform.baseVal[0].angle
+    return speed * markings % rate === Math.round(drawn * rate * markings / 360)
+  })
+
+  return [...document.querySelectorAll(".choice")].find((choice) => fits(parseInt(choice.ariaLabel))).ariaLabel
+}))
+
 // Each step is a button's label, or a function.
 export const inOrder = (...steps) => async (tab) => {
   for (const step of steps) await (typeof step === "string" ? tab.click(step) : step(tab))
