@@ -18,7 +18,7 @@ import ./saving
 
 // Nothing on the page takes away a star. Only saving's three functions save her progress. That all
 // they do is call a method of Progress, which has to keep what has been won, is only tested
-// (score.tests). The fourth claims to write no key but the kept mystery's.
+// (score.tests). keeping.store is proved to write no key but the kept mystery's.
 claim never uses Storage.set except [
   saving.record,
   saving.finish_lessons,
@@ -54,9 +54,9 @@ claim before saving.record_proof(credit) {
     and credit.is_one_film == (casebook.attempt.films.size == 1)
 }
 
-// Other tabs may have the same mystery. So it's answered only after a look at what they've done,
-// and it's scored only after it has been taken from them.
-claim before casebook.end_inquiry(_) { last casebook.catch_up returned true }
+// Other tabs may have the same mystery. So only one function answers it, and it's scored only after
+// the browser has been told. That this takes it from the others is only tested (keeping.tests).
+claim never uses casebook.end_inquiry except [casebook.answer]
 
 claim before saving.record_proof(_) {
   any keeping.keep(attempt) returned _ { attempt.is_over() }
