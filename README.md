@@ -76,20 +76,21 @@ These stop at whole numbers. Turning them into angles, and drawing those, is onl
 - The opening round is practice just when it's given a link, a dealt round never is, and no handler records a practice round. Finding the link in the page's address is only tested. (app.stet, game.stet)
 - An answer that counts gives one receipt, which can't be copied or dropped. Any handler that records a result has to use up a receipt, and records that receipt's outcome, at the level of the round on the page, which is over by then. Only two functions make a round, one for the page's opening and one for a deal, and a deal never repeats the scene before it. (app.stet, game.stet)
 - Recording adds one star for a right answer, up to three, at that level alone, and moves the streak as described above. Finishing the lessons changes neither. No method of the saved progress takes away a star or lowers the best streak, and its saved text reads back as it was. (progress.stet)
-- No handler or task writes to the browser's storage, except through the three functions in saving.stet. (app.stet)
+- No handler or task writes to the browser's storage, except through the three functions in saving.stet, and one in keeping.stet that writes only the kept mystery's key. (app.stet, keeping.stet)
 
 **Mysteries**
 
-- Every mystery keeps rules 12 and 13, apart from the two parts about chance. This is checked on every deal and every link: the proof is that no other mystery gets past the check. The next mystery keeps rule 19. (lineup.stet, mystery.stet, casebook.stet)
+- Every mystery keeps rules 12 and 13, apart from the two parts about chance. This is checked on every deal and every link: the proof is that no other mystery gets past the check. Unless a kept one is waiting, the next mystery keeps rule 19. (lineup.stet, mystery.stet, casebook.stet)
 - One film at the sure rate proves any mystery, and an answer with no film never does. The verdict, the speeds or the evidence that it names, the rival and camera B's rate are as rules 15 and 16 say, and one of the replay's two cameras always tells the rival from the real speed. Reading what she types, and putting the verdict into words, are only tested. (verdict.stet)
 - She has at most two films, at different rates on the dial, and going back to one costs nothing. No method changes a mystery once it's answered. (inquiry.stet)
-- Until she answers, the speed is private, and the page is given a stand-in: the lowest speed that fits her evidence. The stand-in, the suspects, the dial and the rates that she may film would be the same for any other speed that fits. That the page uses the link's code only for "Copy link" is only tested. (inquiry.stet)
-- A proved verdict gives one credit, which can't be copied or dropped, unless the mystery is practice. Any handler that adds to the score uses up a credit, and does so only when the mystery on the page is proved and isn't practice. The opening mystery is practice just when it's given a link, and a dealt one never is. Finding the link in the address is only tested. (app.stet, casebook.stet, inquiry.stet)
+- Until she answers, the speed is private, and the page is given a stand-in: the lowest speed that fits her evidence. The stand-in, the suspects, the dial and the rates that she may film would be the same for any other speed that fits. That the page uses the link's code only to copy the link and to keep the mystery is only tested. (inquiry.stet)
+- A proved verdict gives one credit, which can't be copied or dropped, unless the mystery is practice. Any handler that adds to the score uses up a credit, and does so only when the mystery on the page is proved and isn't practice. The opening mystery is practice if it's given a link, and a dealt or kept one never is. Finding the link in the address is only tested. (app.stet, casebook.stet, inquiry.stet)
+- The notes on an unanswered mystery read back as just that mystery, with its films, the one that she's watching and her crosses, so long as its code reads back, which is tested for every mystery. There are no notes on a linked or an answered one, and no text reads as a mystery that breaks the rules above. Given a kept mystery and no link, the page opens that one, and so does "Next mystery". Saving the notes at each step, and finding them again, are only tested. (inquiry.stet, keeping.stet, casebook.stet)
 - Recording a proof adds one to Proved, and to With one film if she filmed once, up to 4,294,967,295, and changes nothing else. No method of the saved progress lowers either. (progress.stet)
 
 The claims about saving stop in two places:
 
-- Each function in saving.stet makes one change, which calls one method. That's only tested, since a claim can't see into Stet's storage. So is that game.stet and casebook.stet never go back to an earlier round or mystery, or make the opening one again.
+- Each function in saving.stet makes one change, which calls one method, and tries the save again if it didn't fit. That's only tested, since a claim can't see into Stet's storage. So is that game.stet and casebook.stet never go back to an earlier round or an answered mystery, or make the opening one again.
 - The browser can still lose stars or proofs, if its storage is cleared or damaged past reading, or if two tabs save within a few milliseconds of each other.
 
 The claims about handlers and vars rest on Stet's model of a page, which is experimental.
@@ -103,6 +104,8 @@ The claims about handlers and vars rest on Stet's model of a page, which is expe
 - Rule 14 on the page itself: X and Y have the same markup and pixels through the same steps. (test/secret.mjs)
 - All that's drawn or written: the screens, meters, replay, chart and explanations are read back and compared with answers worked out by hand, and every sum that the replay can write is checked. One test checks that forward is clockwise once the styles have been applied, and another wins the whole game from the drawings alone. The icons and colors have only been looked at.
 - Rule 9, on 60 drawn mixes of sound, damaged and absent parts. (saving.tests)
+- Rules 20 to 23 on the page, and that a mystery counts once across reloads and tabs. That takes in tabs that have slept through a change, damaged notes, a full storage, and two tabs that are compared with a plain diary. (keeping.tests)
+- Rule 24, with Chromium's storage filled to its last character. (test/full_storage.mjs)
 - Rule 10, by a walk through the lessons, a puzzle of each level, mysteries with each verdict and the lab. (test/narrow.mjs)
 - Rule 11, in windows up to 2,000 pixels wide and at each size of text, and the rings' thickness. (test/legible.mjs)
 - The controls, and saved progress: in two tabs, with the storage full, and as earlier versions saved it.
@@ -116,9 +119,10 @@ The claims about handlers and vars rest on Stet's model of a page, which is expe
 ## Known limits
 
 - The pictures aren't strictly needed. In every puzzle, the answer is the one choice that looks the same as each of the others to one camera or the other. So it can be worked out from the rates, the markings and the choices alone. Preventing that would take other deals, and so new levels (rule 6).
-- She can copy a dealt puzzle's or mystery's link, learn its answer as practice in another tab, and then score it.
+- She can copy a dealt puzzle's or mystery's link, learn its answer as practice, and then score it.
 - Rule 4 is kept up to 400% zoom. So that it can't flash, a turning marking has a contrast of only about 2.6 to 1 with the face. The rings can't be brighter either, so they're thick.
-- A link's code is scrambled, and not encrypted. Anyone who reads mystery_code.stet can work out the speed.
+- A link's code is scrambled, and not encrypted. Anyone who reads mystery_code.stet can work out the speed. The kept mystery is saved under that code.
+- A browser has no lock on its storage. So a mystery could count twice if two tabs prove it within a few milliseconds of each other, or if a tab sleeps through its answer and wakes to find the kept mystery damaged.
 - A tab that's still running the page from before Detective drops Proved and With one film when it saves.
 
 ## The code
@@ -128,7 +132,7 @@ The page is all in site/src, and the scripts that film and measure it are in tes
 | | |
 |-|-|
 | Rules, with no vars or views | motion, scene, shutter, sweep, puzzle, levels, ticket, round, lineup, mystery, mystery_code, verdict, inquiry, progress, lessons, wording |
-| State | playback, game, casebook, saving |
+| State | playback, game, casebook, saving, keeping |
 | Drawings | plate, monitor, rig, stage, dial, replay, speed_map |
 | Screens and their parts | app, learn, play, question, review, detective, clues, finding, score, share, lab, slider |
 
