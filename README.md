@@ -53,47 +53,50 @@ In Detective:
 
 ## What's proved
 
-Rule 1's whole numbers are types.
+The proofs are about the page's arithmetic and its records of play. What it draws and says, and how it reads a link from the address or a typed answer, are only tested. Rule 1's whole numbers are types.
 
 **Motion**
 
 - A snapshot's markings are calculated to be just where the real disc's are. The apparent speed is the slowest that would give those snapshots, and two speeds get the same reading exactly when all their snapshots match. (motion.stet)
 - A step of the clock never skips a snapshot, however slow the frame. That the page's clock takes only such steps is tested. (shutter.stet)
-- The replay's arithmetic turns only forward, and ends on the camera's second snapshot. It goes at the pace that its slowdown says, rounded down, which leaves no disc making more than two turns in three seconds. (sweep.stet)
+- The replay turns only forward, and ends on the camera's second snapshot. It's as slow as it says, to within rounding, and no disc in it makes more than two turns in three seconds. (sweep.stet)
 - Each lesson has exactly one solution among its speeds. (lessons.stet)
 
-These stop at whole numbers. Turning them into angles, and drawing those, is only tested.
+These stop at whole numbers. Turning them into angles is only tested.
 
 **Puzzles**
 
-- Every puzzle keeps rule 3. Its answer matches both cameras' snapshots, and each wrong choice matches just one camera's, and differs by the other's second snapshot. This is checked on every deal: the proof is that no unfair puzzle gets past the check. (puzzle.stet, scene.stet)
-- Every dealt puzzle keeps rule 5, and no picture in it hops more than a third of a gap. It has its level's markings, rates, speeds and number of choices. No other speed up to the level's top fits both cameras, and on the last level, direction alone rules out each wrong choice. The deal gets these by passing over the scenes that wouldn't do. That it always finds one is only tested. (levels.stet)
-- The puzzle in a round is the one that's dealt for its level and seed, and the code in its link reads back as those two. That they'll deal the same puzzle after a change to the code is only tested. (round.stet, ticket.stet)
+- Every puzzle keeps rule 3. Its answer matches both cameras' snapshots. Each wrong choice matches just one camera's, and differs by the other's second snapshot. (puzzle.stet, scene.stet)
+- Every dealt puzzle keeps rule 5, and no picture in it hops more than a third of a gap. It has its level's markings, rates, speeds and number of choices. No other speed up to the level's top fits both cameras. On the last level, direction alone rules out each wrong choice. (levels.stet)
+- A puzzle's link names that same puzzle. That it still will after a change to the code is only tested. (round.stet, ticket.stet)
+- A newly dealt puzzle differs from the one before it in its disc or its cameras. (game.stet)
 
-**Rounds and stars**
+**Stars and streaks**
 
-- A round accepts one answer, and if it counts, scores it as right just when it fits both cameras. None of its methods changes it after that, or forgets a hint. Crossing out is neither an answer nor a hint. (round.stet)
-- The opening round is practice just when it's given a link, a dealt round never is, and no handler records a practice round. Finding the link in the page's address is only tested. (app.stet, game.stet)
-- An answer that counts gives one receipt, which can't be copied or dropped. Any handler that records a result has to use up a receipt, and records that receipt's outcome, at the level of the round on the page, which is over by then. Only two functions make a round, one for the page's opening and one for a deal, and a deal never repeats the scene before it. (app.stet, game.stet)
-- Recording adds one star for a right answer, up to three, at that level alone, and moves the streak as described above. Finishing the lessons changes neither. No method of the saved progress takes away a star or lowers the best streak, and its saved text reads back as it was. (progress.stet)
-- No handler or task writes to the browser's storage, except through the three functions in saving.stet, and one in keeping.stet that writes only the kept mystery's key. (app.stet, keeping.stet)
+- A puzzle takes one answer, and doesn't change after that. The answer is scored as right just when it fits both cameras. A hint can't be taken back, and crossing out is neither an answer nor a hint. (round.stet)
+- A puzzle is practice just when it comes from a link, and practice is never scored. Any other answer is scored at most once, at its own level. (app.stet, game.stet)
+- Scoring a right answer adds one star, up to three, at that level alone. It adds to the streak unless she took a hint, and a wrong answer ends the streak. Finishing the lessons changes neither. (progress.stet)
+- No scoring takes away a star, or lowers the best streak, Proved or With one film. Progress that's saved undamaged reads back as it was. (progress.stet)
 
 **Mysteries**
 
-- Every mystery keeps rules 12 and 13, apart from the two parts about chance. This is checked on every deal and every link: the proof is that no other mystery gets past the check. Unless a kept one is waiting, the next mystery keeps rule 19. (lineup.stet, mystery.stet, casebook.stet)
-- One film at the sure rate proves any mystery, and an answer with no film never does. The verdict, the speeds or the evidence that it names, the rival and camera B's rate are as rules 15 and 16 say, and one of the replay's two cameras always tells the rival from the real speed. Reading what she types, and putting the verdict into words, are only tested. (verdict.stet)
-- She has at most two films, at different rates on the dial, and going back to one costs nothing. No method changes a mystery once it's answered. (inquiry.stet)
-- Until she answers, the speed is private, and the page is given a stand-in: the lowest speed that fits her evidence. The stand-in, the suspects, the dial and the rates that she may film would be the same for any other speed that fits. That the page uses the link's code only to copy the link and to keep the mystery is only tested. (inquiry.stet)
-- A proved verdict gives one credit, which can't be copied or dropped, unless the mystery is practice. Any handler that adds to the score uses up a credit, and does so only when the mystery on the page is proved and isn't practice. The opening mystery is practice if it's given a link, and a dealt or kept one never is. Finding the link in the address is only tested. (app.stet, casebook.stet, inquiry.stet)
-- The notes on an unanswered mystery read back as just that mystery, with its films, the one that she's watching and her crosses, so long as its code reads back, which is tested for every mystery. There are no notes on a linked or an answered one, and no text reads as a mystery that breaks the rules above. Given a kept mystery and no link, the page opens that one, and so does "Next mystery". Saving the notes at each step, and finding them again, are only tested. (inquiry.stet, keeping.stet, casebook.stet)
-- Recording a proof adds one to Proved, and to With one film if she filmed once, up to 4,294,967,295, and changes nothing else. No method of the saved progress lowers either. (progress.stet)
+- Every mystery keeps rules 12 and 13, whether it's dealt, linked or kept. The two parts about chance are only tested. (lineup.stet, mystery.stet)
+- One film at the sure rate can prove any mystery, and an answer with no film never does. The verdict, the speeds or evidence that it names, the rival and camera B's rate are as rules 15 and 16 say. One of the replay's two cameras always tells the rival from the real speed. (verdict.stet)
+- She has at most two films, at different rates on the dial, and going back to one costs nothing. A mystery doesn't change once it's answered. (inquiry.stet)
+- Until she answers, the page isn't given the real speed, except in the link's code. It draws the lowest speed that fits her evidence. That speed, the suspects, the dial and the rates that she may film are the same whichever fitting speed is real. That the code is used only to copy the link and keep the mystery is tested. (inquiry.stet)
+- A mystery is practice just when it comes from a link. Only a proved verdict that isn't practice is scored, and at most once. (app.stet, casebook.stet, inquiry.stet)
+- Scoring it adds one to Proved, and to With one film if she filmed once, up to 4,294,967,295. It changes nothing else. (progress.stet)
+- An unanswered mystery that's written down reads back the same, with her films, the one that she's watching and her crosses. That rests on its link's code reading back, which is tested for every mystery. A linked or answered one is never written down. (inquiry.stet)
+- The page's code writes to the browser's storage only where it saves her progress or keeps the mystery, and keeping writes nothing but the mystery. (app.stet, keeping.stet)
 
-The claims about saving stop in two places:
+**Where the proofs stop**
 
-- Each function in saving.stet makes one change, which calls one method, and tries the save again if it didn't fit. That's only tested, since a claim can't see into Stet's storage. So is that game.stet and casebook.stet never go back to an earlier round or an answered mystery, or make the opening one again.
-- The browser can still lose stars or proofs, if its storage is cleared or damaged past reading, or if two tabs save within a few milliseconds of each other.
-
-The claims about handlers and vars rest on Stet's model of a page, which is experimental.
+- Puzzles and mysteries are fair because each is checked as it's made, and the proof is that no unfair one gets past. That a deal always finds a fair one is only tested.
+- Rule 19 is checked on every deal too. But the comparison that it uses is only tested, and so is that "Next mystery" compares with the mystery that she has just played.
+- "At most once" and "at most two films" are proved for one attempt in one tab. That a reload, another tab or the page itself never gives her a second attempt is only tested. So is that her kept mystery is saved at each step, and comes back after a reload or a link.
+- That a score is really saved, and that saving changes nothing else, is only tested, since a claim can't see into Stet's storage.
+- The browser can still lose stars, proofs and films. That happens if its storage is full, cleared or damaged past reading, or if two tabs save within a few milliseconds of each other. If the browser is killed, it can lose about the last minute of play, and bring back a mystery that she answered in that time (REVIEWS.md).
+- The proofs of when the page scores and saves rest on Stet's model of a page, which is experimental.
 
 ## What's only tested
 
