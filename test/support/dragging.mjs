@@ -1,0 +1,37 @@
+// Films a slider as it's dragged, and measures how much of an eyeful flashes.
+import { densestShare, flashingPixels, luminances, mostFlashing } from "./light.mjs"
+
+export const sliders = {
+  speed: "Turns a second",
+  markings: "Markings",
+  rateA: "Camera A's snapshots a second",
+  rateB: "Camera B's snapshots a second",
+  replay: "Moment in the replay",
+}
+
+export const sliderAt = (label) => `input[aria-label="${label}"]`
+
+export const scrollTo = (selector, block = "center") => (tab) =>
+  tab.run((selector, block) => document.querySelector(selector).scrollIntoView({ block }), selector, block)
+
+export function report(passed, what) {
+  console.log(`${passed ? "ok" : "FAILED"}: ${what}`)
+  if (!passed) process.exitCode = 1
+}
+
+// A path gives the slider's value after so many seconds.
+export async function checkDrag(tab, size, { name, slider, path, seconds = 1, framesASecond = 60 }) {
+  const frames = []
+  for (let count = 0; count <= seconds * framesASecond; count++) {
+    await tab.slide(slider, Math.round(path(count / framesASecond)))
+    await tab.nextFrame(1000 / framesASecond)
+    frames.push(luminances(await tab.screenshot()))
+  }
+
+  let share = 0
+  for (let start = 0; start + framesASecond < frames.length; start += framesASecond / 2) {
+    share = Math.max(share, densestShare(flashingPixels(frames.slice(start, start + framesASecond + 1)), size))
+  }
+
+  report(share <= mostFlashing, `${name}: ${share.toFixed(3)} of an eyeful flashes`)
+}
