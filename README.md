@@ -51,6 +51,10 @@ In Detective:
 23. The browser's tabs share the kept mystery, with its two films and its one answer. When it's answered in one, or the storage is cleared, the others get a new one.
 24. Keeping a mystery never costs her a star, a streak or a score. It's saved apart from them, and gives up its room if they need it.
 
+Anywhere on the page:
+
+25. Changing a number in the lab moves none of its controls, the replay's included, at any width from 320 pixels, text size or zoom up to 400%. Words that change keep room for the longest that they could be, so nothing is cut off.
+
 ## What's proved
 
 The proofs are about the page's arithmetic and its records of play. What it draws and says, and how it reads a link from the address or a typed answer, are only tested. Rule 1's whole numbers are types.
@@ -110,6 +114,7 @@ These stop at whole numbers. Turning them into angles is only tested.
 - Rules 20 to 23 on the page, and that a mystery counts once across reloads and tabs. That takes in tabs that have slept through a change, damaged notes, a full storage, and two tabs that are compared with a plain diary. (keeping.tests)
 - Rule 24, with Chromium's storage filled to its last character. (test/full_storage.mjs)
 - Rule 10, by a walk through the lessons, a puzzle of each level, mysteries with each verdict and the lab. (test/narrow.mjs)
+- Rule 25, for extreme and drawn settings, at 13 widths for each size of text, and zoomed. (test/steady_lab.mjs)
 - Rule 11, in windows up to 2,000 pixels wide and at each size of text, and the rings' thickness. (test/legible.mjs)
 - The controls, and saved progress: in two tabs, with the storage full, and as earlier versions saved it.
 - Rule 4. One test checks that no frame's markup is blank, faded or covered, and another fails at any new animation, transition or filter in the project's style sheets. test/flashing.mjs and test/mystery_flashing.mjs film eleven scenes in Chromium, for a second each, and measure their pixels:
@@ -137,6 +142,6 @@ The page is all in site/src, and the scripts that film and measure it are in tes
 | Rules, with no vars or views | motion, scene, shutter, sweep, puzzle, levels, ticket, round, lineup, mystery, mystery_code, verdict, inquiry, progress, lessons, wording |
 | State | playback, game, casebook, saving, keeping |
 | Drawings | plate, monitor, rig, stage, dial, replay, speed_map |
-| Screens and their parts | app, learn, play, question, review, detective, clues, finding, score, share, lab, slider |
+| Screens and their parts | app, learn, play, question, review, detective, clues, finding, score, share, lab, slider, steady |
 
 It uses Stet's look, with its alert, and its tabs, toasts, tooltips and icons. It has no table, dialog, menu or shortcut that another part would fit.

@@ -2,7 +2,7 @@
 header { display: flex; flex-wrap: wrap; gap: 0 0.5rem; justify-content: space-between; align-items: center }
 h2 { display: flex; flex-wrap: wrap; gap: 0 0.35rem; align-items: center; color: var(--tint) }
 .rate { color: var(--muted-foreground); font-size: 0.8rem }
-.rate b { color: var(--foreground); font-size: 1.1rem }
+.rate b { color: var(--foreground); font-size: 1.1rem; text-align: end }
 
 /* Whatever turns is capped in pixels, so that larger text can't enlarge its flicker. */
 .screen { width: 100%; max-width: 200px; justify-self: center }

@@ -5,6 +5,7 @@ import ./plate
 import ./playback
 import ./scene { Camera, Scene }
 import ./shutter
+import ./steady { Steady }
 import ./wording
 
 const filmstrip_length: u8 = 5
@@ -17,7 +18,7 @@ pub view Monitor(scene: Scene, camera: Camera, guess: Speed?, has_meter: Bool) {
   <section class="monitor panel camera-{camera.name}" aria-label="Camera {camera.letter}">
     <header>
       <h2><Icon name={icons.camera}/>"Camera {camera.letter}"</h2>
-      <p class="rate"><b>"{@rate}"</b> " snapshots a second"</p>
+      <p class="rate"><b><Steady longest={["00"]}>"{@rate}"</Steady></b> " snapshots a second"</p>
     </header>
     <svg
       class="screen"
@@ -42,7 +43,10 @@ pub view Monitor(scene: Scene, camera: Camera, guess: Speed?, has_meter: Bool) {
     <div class="meter">
       if has_meter {
         <WayIcon way={@look.way()}/>
-        <p><span>{wording.seeming(@look.way())}</span><b>{wording.reading(@look)}</b></p>
+        <p>
+          <span><Steady longest={wording.seemings}>{wording.seeming(@look.way())}</Steady></span>
+          <b><Steady longest={wording.longest_readings}>{wording.reading(@look)}</Steady></b>
+        </p>
       } else {
         <Icon name={icons.eye}/>
         <p><span>"The meter is off"</span><b>"Which way does it go?"</b></p>

@@ -18,14 +18,14 @@ fn watch(tab: BrowserTab, camera: Str) -> List<F64> {
 test "the meters read each camera's apparent motion" {
   tab = open_lab(23, 3, 10, 17)
   expect tab.texts(css(".monitor .rate")) == ["10 snapshots a second", "17 snapshots a second"]
-  expect tab.texts(css(".meter span")) == ["Seems to go backward", "Seems to go forward"]
+  expect tab.texts(css(".meter p > span")) == ["Seems to go backward", "Seems to go forward"]
   expect meters(tab) == ["−1 marking a second", "+1 marking a second"]
   expect tab.name_of(css(".camera-a .screen")) == "Seems to go backward"
   expect tab.name_of(css(".camera-b .screen")) == "Seems to go forward"
 
   tab.type("Turns a second", "5")
   tab.type("Camera B's snapshots a second", "15")
-  expect tab.texts(css(".meter span")) == ["Seems to go both ways", "Seems to stand still"]
+  expect tab.texts(css(".meter p > span")) == ["Seems to go both ways", "Seems to stand still"]
   expect meters(tab) == ["half a gap each snapshot", "0 markings a second"]
 }
 

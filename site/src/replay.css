@@ -10,7 +10,7 @@ h3 { grid-column: 1 / -1; color: var(--tint); font: 600 0.9rem var(--font-sans);
 figure { display: grid; justify-items: center; align-content: start; margin: 0 }
 figcaption { display: grid; margin: 0; color: var(--muted-foreground); font-size: 0.8rem; line-height: 1.35; text-align: center }
 figcaption b { color: var(--foreground); font-size: 0.95rem }
-.working { color: var(--tint); font-variant-numeric: tabular-nums }
+.working { color: var(--tint) }
 
 .alone figure { grid-column: 1 / -1; grid-template-columns: subgrid; align-items: center }
 .alone figcaption { justify-self: start; padding-inline-start: 0.75rem; font-size: 0.9rem; line-height: 1.5; text-align: start }

@@ -5,6 +5,7 @@ import ./dial { Dial }
 import ./motion { Disc, Rate, Speed }
 import ./playback
 import ./scene { Camera, Scene }
+import ./steady { Steady }
 import ./sweep { Share }
 import ./wording
 
@@ -58,7 +59,9 @@ pub view Replay(scene: Scene, guess: Speed? = none) {
   <section id="replay" class="replay panel" aria-label="Slow replay">
     <header>
       <h2>"Between two snapshots"</h2>
-      <p class="slowdown">"{sweep.slowdown(scene, guess)} times slower"</p>
+      <p class="slowdown">
+        <Steady longest={["00 times slower"]}>"{sweep.slowdown(scene, guess)} times slower"</Steady>
+      </p>
       <input
         type="range"
         aria-label="Moment in the replay"
@@ -70,7 +73,9 @@ pub view Replay(scene: Scene, guess: Speed? = none) {
       />
       <button class="small" on.click={toggle()}>
         <Icon name={if @is_running { icons.square } else { icons.play }}/>
-        if @is_running { "Stop replay" } else { "Play replay" }
+        <Steady longest={["Stop replay", "Play replay"]}>
+          if @is_running { "Stop replay" } else { "Play replay" }
+        </Steady>
       </button>
     </header>
     for camera in Camera.all {
@@ -127,9 +132,13 @@ view CameraReplay(scene: Scene, guess: Speed?, camera: Camera, position: Share) 
 view Journey(title: Str, disc: Disc, rate: Rate, share: Share) {
   <Dial disc={disc} rate={rate} share={share}/>
   <figcaption>
-    <b>{title}</b>
-    <span>"Makes {wording.turns_between(disc, rate)}"</span>
-    <span>{wording.seeming(disc.look(rate).way())}</span>
-    <span class="working">{wording.working(disc, rate)}</span>
+    <b><Steady longest={["Real speed 00"]}>{title}</Steady></b>
+    <Steady longest={["Makes 00 and 00/00 turns", "Makes 00/00 of a turn"]}>
+      "Makes {wording.turns_between(disc, rate)}"
+    </Steady>
+    <Steady longest={wording.seemings}>{wording.seeming(disc.look(rate).way())}</Steady>
+    <Steady longest={["000 − 000 × 00 = +0", "000 − 00 × 00 = 00, a tie"]}>
+      <span class="working">{wording.working(disc, rate)}</span>
+    </Steady>
   </figcaption>
 }

@@ -4,6 +4,7 @@ import ./motion { Disc }
 import ./plate
 import ./playback
 import ./shutter
+import ./steady { Steady }
 import ./wording
 
 // Once this many markings pass in a second, they've blurred into a ring, and aren't drawn at all.
@@ -50,9 +51,15 @@ pub view Rig(disc: Disc, is_secret: Bool) {
       <path class="arrow" d="M-52 -98 Q0 -114 52 -98 l-8 -8 m8 8 l-11 3"/>
     </svg>
     <p class="truth">
-      <span>"{disc.markings.with_noun("marking", "markings")}, turning forward"</span>
+      <span>
+        <Steady longest={["0 markings, turning forward"]}>
+          "{disc.markings.with_noun("marking", "markings")}, turning forward"
+        </Steady>
+      </span>
       <b>
-        if is_secret { "? turns a second" } else { {wording.turns_a_second(disc.speed)} }
+        <Steady longest={["00 turns a second"]}>
+          if is_secret { "? turns a second" } else { {wording.turns_a_second(disc.speed)} }
+        </Steady>
       </b>
     </p>
   </section>

@@ -1,7 +1,9 @@
 // A labeled slider for a whole number.
+import ./steady { Steady }
+
 pub view Slider(label: Str, number: Int, low: Int, high: Int, on.slide: Int) {
   <label>
-    <span>{label}<b aria-hidden="true">"{number}"</b></span>
+    <span>{label}<b aria-hidden="true"><Steady longest={["{high}"]}>"{number}"</Steady></b></span>
     <input
       type="range"
       aria-label={label}

@@ -11,7 +11,8 @@ svg { width: calc(100% - 1.25rem); margin: 0.4rem 0 0 1.25rem; overflow: visible
 .labels text { fill: var(--foreground); font-size: 0.8rem; text-anchor: middle }
 p { font-size: 0.8rem }
 .legend { color: var(--muted-foreground) }
-.fitting { color: var(--tint); font-weight: 600 }
+.lists { font-weight: 600 }
+.fitting { display: block; color: var(--tint) }
 .tight text:nth-of-type(even) { transform: translateY(0.8rem) }
 
 /* Neighboring speeds would overlap on a phone, so every other label drops a line. */

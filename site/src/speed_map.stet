@@ -1,6 +1,7 @@
 // A chart of what each camera would see at every speed, with the speeds that fit picked out.
 import ./motion { Rate, Speed }
 import ./scene { Camera, Scene }
+import ./steady { Steady }
 
 // A row has its camera's name above its bars, which are tall enough to label in the largest text.
 const row_height = 100
@@ -31,6 +32,12 @@ fn fitting_speeds(scene: Scene, camera: Camera, span: Span) -> Text {
   }
 
   speeds.join(", ")
+}
+
+// What's written under the chart if every speed fits.
+fn longest_lists(cameras: [Camera], span: Span) -> Text {
+  speeds = List.filled_by(span.size(), index => "{span.bottom + index}").join(", ")
+  cameras.map(camera => "Camera {camera.letter} fits {speeds}").join("\n")
 }
 
 pub view SpeedMap(
@@ -76,11 +83,15 @@ pub view SpeedMap(
     <p class="legend">
       "Turns a second run across. Up seems forward, and down seems backward, in markings a second."
     </p>
-    for camera in cameras {
-      <p class="fitting camera-{camera.name}">
-        "Camera {camera.letter} fits {fitting_speeds(scene, camera, @span)}"
-      </p>
-    }
+    <p class="lists">
+      <Steady longest={[longest_lists(cameras, @span)]}>
+        for camera in cameras {
+          <span class="fitting camera-{camera.name}">
+            "Camera {camera.letter} fits {fitting_speeds(scene, camera, @span)}"
+          </span>
+        }
+      </Steady>
+    </p>
   </section>
 }
 

@@ -10,6 +10,8 @@ pub table seeming(way: Way) -> Str {
   :flipping => "Seems to go both ways"
 }
 
+pub const seemings: List<Text> = Way.all.map(way => copy seeming(way))
+
 // What a camera's meter reads.
 pub fn reading(look: Look) -> Text {
   match look {
@@ -19,6 +21,10 @@ pub fn reading(look: Look) -> Text {
     :flipping => "half a gap each snapshot"
   }
 }
+
+pub const longest_readings: List<Text> = [
+  reading(:forward(9)), reading(:backward(9)), reading(:flipping),
+]
 
 // Why a choice is right or wrong.
 pub fn reason(puzzle: Puzzle, speed: Speed) -> Text {
