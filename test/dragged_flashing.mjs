@@ -1,7 +1,7 @@
 #!/usr/bin/env node
 // Rule 4 while a slider is dragged, in the ways that players have tried.
 import { withBrowser } from "./support/browser.mjs"
-import { checkDrag, scrollTo, sliderAt, sliders } from "./support/dragging.mjs"
+import { checkDrag, report, scrollTo, sliderAt, sliders, toAndFro } from "./support/dragging.mjs"
 import { inOrder, lab } from "./support/film.mjs"
 
 const size = [1536, 960]
@@ -14,4 +14,21 @@ async function dragSpeed(open) {
   await tab.close()
 }
 
-await withBrowser(process.env.SITE, dragSpeed)
+async function sweepReplay(open, zoom) {
+  const tab = await open("/", size, { zoom })
+  await inOrder(lab(60, 6, 3, 3), scrollTo(sliderAt(sliders.replay), "start"))(tab)
+  const name = `the replay, to and fro at ${100 * zoom}% zoom`
+  await checkDrag(tab, size, { name, slider: sliders.replay, path: toAndFro(0, 1e6, 4), framesASecond: 32 })
+
+  await tab.slide(sliders.replay, 1e6)
+  for (let count = 0; count < 15; count++) await tab.nextFrame(1000 / 60)
+  const turns = await tab.run(() => [...document.querySelectorAll(".trail")].map(
+    (trail) => Math.round(trail.getTotalLength() / (2 * Math.PI * 124.5)))) // That's the spiral's average radius.
+  report(turns.join() === "20,20", `at the far end, the spirals have ${turns.join(" and ")} turns`)
+  await tab.close()
+}
+
+await withBrowser(process.env.SITE, async (open) => {
+  await dragSpeed(open)
+  for (const zoom of [1, 2, 3, 4]) await sweepReplay(open, zoom)
+})

@@ -19,7 +19,10 @@ export function report(passed, what) {
   if (!passed) process.exitCode = 1
 }
 
-// A path gives the slider's value after so many seconds.
+// A path gives the slider's value after so many seconds. This one goes there and back, again and again.
+export const toAndFro = (from, to, timesASecond) => (seconds) =>
+  to + (from - to) * Math.abs(2 * (seconds * timesASecond % 1) - 1)
+
 export async function checkDrag(tab, size, { name, slider, path, seconds = 1, framesASecond = 60 }) {
   const frames = []
   for (let count = 0; count <= seconds * framesASecond; count++) {
