@@ -63,7 +63,7 @@ function connect(chromium) {
   })
 }
 
-async function openTab(send, url, size, { textSize = 16, zoom = 1 } = {}) {
+async function openTab(send, url, size, { textSize = 16, zoom = 1, forcedColors } = {}) {
   const { browserContextId } = await send("Target.createBrowserContext")
   const { targetId } = await send("Target.createTarget", { url: "about:blank", browserContextId })
   const { sessionId } = await send("Target.attachToTarget", { targetId, flatten: true })
@@ -100,6 +100,11 @@ async function openTab(send, url, size, { textSize = 16, zoom = 1 } = {}) {
   await call("Page.addScriptToEvaluateOnNewDocument", { source: `(${stopTime})()` })
   await resize(size)
   await call("Page.setFontSizes", { fontSizes: { standard: textSize } })
+  if (forcedColors) {
+    const features = [{ name: "forced-colors", value: "active" }, { name: "prefers-color-scheme", value: forcedColors }]
+    await call("Emulation.setEmulatedMedia", { features })
+  }
+
   await load()
   return {
     run,
@@ -126,7 +131,8 @@ async function openTab(send, url, size, { textSize = 16, zoom = 1 } = {}) {
 }
 
 // Calls `work` with a function that opens an address in a new tab, whose size is in the display's
-// pixels. Its settings are the browser's `textSize`, in pixels, and its `zoom`, where 2 is 200%.
+// pixels. Its settings are the browser's `textSize`, in pixels, its `zoom`, where 2 is 200%, and its
+// `forcedColors`, which may be "light" or "dark".
 export async function withBrowser(site, work) {
   const { CHROME, CHROME_PATH, STET_NO_BROWSER_SANDBOX } = process.env
   const profile = await mkdtemp(join(tmpdir(), "spinning-"))
