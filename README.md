@@ -54,6 +54,10 @@ In Detective:
 Anywhere on the page:
 
 25. Changing a number in the lab moves none of its controls, the replay's included, at any width from 320 pixels, text size or zoom up to 400%. Words that change keep room for the longest that they could be, so nothing is cut off.
+26. However she drags a slider, at most a quarter of any 341 by 256 pixels flashes, at any text size or zoom up to 400%. What she stops at is shown within about a quarter of a second.
+    - The replay's discs follow its slider at once, but turn round at most five times a second.
+    - The lab's replay and map change at most five times a second. So do its cameras and meters, above 200% zoom or on a display as dense as that, such as a phone's.
+    - Only the middle of a slider's thumb is bright.
 
 ## What's proved
 
@@ -115,6 +119,7 @@ These stop at whole numbers. Turning them into angles is only tested.
 - Rule 24, with Chromium's storage filled to its last character. (test/full_storage.mjs)
 - Rule 10, by a walk through the lessons, a puzzle of each level, mysteries with each verdict and the lab. (test/narrow.mjs)
 - Rule 25, for extreme and drawn settings, at 13 widths for each size of text, and zoomed. (test/steady_lab.mjs)
+- Rule 26. test/any_drag.mjs films each part of the lab at 400% while a slider races, and test/dragged_flashing.mjs films a sweep of the replay from 100% to 400%. Page tests count the changes in each second of a drag. (lab.tests, replay.tests)
 - Rule 11, in windows up to 2,000 pixels wide and at each size of text, and the rings' thickness. (test/legible.mjs)
 - The controls, and saved progress: in two tabs, with the storage full, and as earlier versions saved it.
 - Rule 4. One test checks that no frame's markup is blank, faded or covered, and another fails at any new animation, transition or filter in the project's style sheets. test/flashing.mjs and test/mystery_flashing.mjs film eleven scenes in Chromium, for a second each, and measure their pixels:
@@ -122,7 +127,7 @@ These stop at whole numbers. Turning them into angles is only tested.
   - A screen's average brightness swings by at most 1%, or 4% while a wrong speed's rings slip over the markings.
   - At most a quarter of any 341 by 256 pixels flashes more than three times a second, which is the area that WCAG 2.3.1 allows. test/zoomed_flashing.mjs measures that for the lab's busiest settings, from 100% to 400% zoom, and finds no pixel that flashes.
 
-  For the settings that aren't filmed, test/swing.mjs turns each kind of drawing through 11 angles at 400%, and checks that no pixel swings by a tenth of white. It leaves out the replay's one bright tag and its spiral, which take 1.5 seconds or more to come round. As a second guard at 100%, test/moving_area.mjs measures every pixel that a turning marking or ring can reach, in windows from 360 to 2,000 pixels wide and at each of Chromium's five text sizes. That stays within the quarter. Nothing has been measured above 400%, and the page hasn't had a photosensitivity audit.
+  For the settings that aren't filmed, test/swing.mjs turns each kind of drawing through 11 angles at 400%, and checks that no pixel swings by a tenth of white. It leaves out the replay's one bright tag and its spiral, which take 1.5 seconds or more to come round unless they're dragged (rule 26). As a second guard at 100%, test/moving_area.mjs measures every pixel that a turning marking or ring can reach, in windows from 360 to 2,000 pixels wide and at each of Chromium's five text sizes. That stays within the quarter. Nothing has been measured above 400%, and the page hasn't had a photosensitivity audit.
 
 ## Known limits
 

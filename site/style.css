@@ -63,6 +63,23 @@ main > .alert { margin-bottom: 0.75rem }
 :is(.steps, .pad) button:hover { border-color: var(--ice) }
 :is(.steps, .pad) button[aria-pressed="true"] { border-color: var(--ice); background: #1c4262; color: #fff }
 
+/* A thumb flashes all along its path when it's shaken. So only its middle is bright, and that's
+   sized in pixels. The rest is as dim as a marking, and the focus ring stays still. */
+input[type="range"] { --thumb: radial-gradient(circle, var(--ice) 3.5px, #1a50c4 4px); outline-color: var(--ice) }
+input[type="range"]:focus-visible { outline-style: solid; outline-width: 2px }
+input[type="range"]::-webkit-slider-thumb { background: var(--thumb); box-shadow: none; outline: none }
+input[type="range"]::-moz-range-thumb { background: var(--thumb); box-shadow: none; outline: none }
+@media (forced-colors: active) {
+  input[type="range"] {
+    --thumb: radial-gradient(circle, CanvasText 4px, transparent 4.5px);
+    appearance: none;
+    forced-color-adjust: none;
+    background: linear-gradient(CanvasText 0 0) center / 100% 1px no-repeat;
+    outline-color: CanvasText;
+  }
+  input[type="range"]::-webkit-slider-thumb { border-image: none }
+}
+
 .task { padding-inline-start: 0.75rem; border-inline-start: 3px solid var(--ice); font-size: 1.05rem; font-weight: 600 }
 
 .choices { display: grid; gap: 0.4rem; margin: 0; padding: 0; list-style: none }

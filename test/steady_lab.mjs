@@ -30,7 +30,7 @@ async function findFault(labels, settings) {
       slider.dispatchEvent(new Event("input", { bubbles: true }))
     }
 
-    await nextFrame(100)
+    for (let count = 0; count < 3; count++) await nextFrame(200) // The lab rests between changes.
     const { scrollHeight, scrollWidth, clientWidth } = document.documentElement
     const places = [
       ...controls.map((control) => [control.ariaLabel ?? control.textContent, JSON.stringify(control.getBoundingClientRect())]),

@@ -1,13 +1,17 @@
 // What the page tests share.
-import test_tabs { BrowserTab, css, open_blank_tab, open_tab }
+import test_tabs { BrowserTab, css, open_blank_tab, open_tab, wait }
 
+// Opens the lab with these settings, and with its clock and its replay at their start.
 pub fn open_lab(speed: Int, markings: Int, rate_a: Int, rate_b: Int) -> BrowserTab {
   tab = open_tab("/")
+  tab.click("Pause")
   tab.click("Lab")
   tab.type("Turns a second", "{speed}")
   tab.type("Markings", "{markings}")
   tab.type("Camera A's snapshots a second", "{rate_a}")
   tab.type("Camera B's snapshots a second", "{rate_b}")
+  wait(1s)  // The lab takes a moment to follow so many changes, and then rests.
+  for step in ["Learn", "Resume", "Lab"] { tab.click(step) }
   tab
 }
 

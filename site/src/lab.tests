@@ -1,4 +1,4 @@
-import test_tabs { css }
+import test_tabs { css, wait }
 import ./helpers { meters, open_lab }
 
 with test_tabs
@@ -27,4 +27,34 @@ test "on a phone, the sliders stay put as she drags each from end to end" {
 
     tab.type(label, "{start}")
   }
+}
+
+test "the map keeps up with a drag, but changes at most five times a second" {
+  tab = open_lab(1, 1, 20, 19)
+  var shown = tab.texts(css(".fitting"))[0], changes = 0
+  for speed in 2..=51 {
+    tab.type("Turns a second", "{speed}")
+    expect tab.texts(css(".truth b")) == ["{speed} turns a second"]
+    now = tab.texts(css(".fitting"))[0]
+    if now != shown { changes += 1 }
+    shown = now
+    wait(20ms)
+  }
+
+  expect 4 <= changes <= 5
+  wait(250ms)
+  expect tab.texts(css(".fitting")) == ["Camera A fits 11, 31, 51", "Camera B fits 13, 32, 51"]
+  expect tab.has_text(css(".replay"), "Real speed 51")
+}
+
+test "magnified meters show the first change at once, and the last in a moment" {
+  tab = open_lab(22, 3, 6, 17)
+  tab.resize(390, 844, pixel_ratio: 3.0)
+  for speed in [23, 24] {
+    tab.type("Turns a second", "{speed}")
+    expect meters(tab) == ["half a gap each snapshot", "+1 marking a second"]
+  }
+
+  wait(250ms)
+  expect meters(tab) == ["0 markings a second", "+4 markings a second"]
 }

@@ -17,10 +17,17 @@ pub view Replay(scene: Scene, guess: Speed? = none) {
   var transport = Transport.stopped
   live is_running = @transport == :running
 
+  // The way that she's dragging the discs, and the moment that they wait at until they may turn
+  // round.
+  var is_rewinding = false
+  var waiting_at: Share? = none
+  live drawn = @waiting_at else @position
+
   // On a paused page, a new replay shows its last frame, which has the whole story.
   task start_over {
     restart on scene, guess
 
+    @waiting_at = none
     @position = if playback.is_paused { sweep.whole } else { 0 }
     @transport = if playback.is_paused { :stopped } else { :running }
   }
@@ -47,13 +54,30 @@ pub view Replay(scene: Scene, guess: Speed? = none) {
   }
 
   fn toggle() {
+    @waiting_at = none
     if @position == sweep.whole { @position = 0 }
     @transport = if @is_running { :stopped } else { :running }
   }
 
   fn scrub(to: Int) {
+    from = @drawn
     @transport = :stopped
     @position = to.clamp(0, sweep.whole)
+    is_turning = if @is_rewinding { @position > from } else { @position < from }
+    @waiting_at = if is_turning { from } else { none }
+    if is_turning { turn_round() }
+  }
+
+  // A spiral that only grows, or only shrinks, can't flash. So the discs follow a drag at once, but
+  // turn round only so often.
+  action turn_round() {
+    skip if running
+
+    while @waiting_at is not none {
+      @waiting_at = none
+      @is_rewinding = not @is_rewinding
+      await playback.wait_out_a_flash()
+    }
   }
 
   <section id="replay" class="replay panel" aria-label="Slow replay">
@@ -79,7 +103,7 @@ pub view Replay(scene: Scene, guess: Speed? = none) {
       </button>
     </header>
     for camera in Camera.all {
-      <CameraReplay scene={scene} guess={guess} camera={camera} position={@position}/>
+      <CameraReplay scene={scene} guess={guess} camera={camera} position={@drawn}/>
     }
     <p class="legend">
       "The spiral follows one marking all the way. Dashes show the snapshot before, "

@@ -1,3 +1,4 @@
+import random
 import test_tabs { css, wait }
 import ./helpers { degrees, open_lab }
 
@@ -81,6 +82,7 @@ test "a change of speed starts the replay over, unless the page is paused" {
   expect tab.is_visible("Stop replay") and degrees(tab, ".replay .camera-a .pattern") < 10.0
   tab.click("Pause")
   expect tab.is_visible("Play replay")
+  wait(250ms)
   tab.type("Turns a second", "6")
   expect tab.is_visible("Play replay") and degrees(tab, ".replay .camera-a .pattern") == 540.0
 }
@@ -125,4 +127,36 @@ test "Resume leaves a replay that had ended, or that she had stopped or dragged"
   expect tab.is_visible("Play replay")
   wait(1s)
   expect tab.value("Moment in the replay") == moment
+}
+
+test "the discs follow a drag at once, there and back" {
+  // The disc makes one turn in all.
+  tab = open_lab(4, 1, 4, 16)
+  for tenths in [1, 2, 5, 10, 9, 4, 3, 0] {
+    tab.type("Moment in the replay", "{100_000 * tenths}")
+    expect degrees(tab, ".replay .camera-a .pattern").round() == 36.0 * F64(tenths)
+    wait(20ms)
+  }
+}
+
+test "however she drags, the discs seldom turn round, and end at the moment that she stops at" {
+  var rng = random.new(each(1..=4))
+  tab = open_lab(4, 1, 4, 16)
+  if rng.below(2) == 0 { tab.click("Pause") }
+  var tenths = 0, angle = 0.0, is_rewinding = false, turns = 0
+  for _ in 0..50 {
+    if rng.below(3) > 0 { tenths = rng.below(11) }
+    tab.type("Moment in the replay", "{100_000 * tenths}")
+    wait(20ms)
+    now = degrees(tab, ".replay .camera-a .pattern")
+    if now != angle and (now < angle) != is_rewinding {
+      (is_rewinding, turns) = (not is_rewinding, turns + 1)
+    }
+
+    angle = now
+  }
+
+  expect 0 < turns <= 5
+  wait(250ms)
+  expect degrees(tab, ".replay .camera-a .pattern").round() == 36.0 * F64(tenths)
 }

@@ -10,6 +10,8 @@ export const lab = (speed, markings, rateA, rateB) => async (tab) => {
   await tab.slide("Markings", markings)
   await tab.slide("Camera A's snapshots a second", rateA)
   await tab.slide("Camera B's snapshots a second", rateB)
+  // The lab takes a moment to follow so many changes, and then rests.
+  for (let count = 0; count < 6; count++) await tab.nextFrame(100)
 }
 
 export const mysteryX = "/?mystery=pnrhjhcw", mysteryY = "/?mystery=zhcxpgrv"
