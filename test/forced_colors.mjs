@@ -1,0 +1,59 @@
+#!/usr/bin/env node
+// Forced colors replace the page's background, but leave an SVG's own colors alone. So this measures
+// the pixels of what's drawn straight on that background, against the same pixels without it.
+import { withBrowser } from "./support/browser.mjs"
+import { report } from "./support/dragging.mjs"
+import { inOrder } from "./support/film.mjs"
+import { luminances } from "./support/light.mjs"
+
+// At this zoom, even a thin stroke has some solid pixels.
+const zoom = 2, size = [zoom * 700, zoom * 2000]
+
+const scenes = [{ name: "an answered puzzle", address: "/?puzzle=4-77", steps: ["22 turns a second"] }]
+
+const contrast = (one, other) => (Math.max(one, other) + 0.05) / (Math.min(one, other) + 0.05)
+
+// For each match, the least contrast that its ink has with anything behind it.
+async function contrastsOf(tab, shown, selector) {
+  const boxes = await tab.run((selector) => [...document.querySelectorAll(selector)].map((part) => {
+    part.style.visibility = "hidden"
+    const { left, top, right, bottom } = part.getBoundingClientRect()
+    return [left, top + scrollY, right, bottom + scrollY].map((n) => Math.round(n * devicePixelRatio))
+  }), selector)
+  const behind = luminances(await tab.screenshot())
+  await tab.run((selector) => document.querySelectorAll(selector).forEach((part) => part.style.visibility = ""), selector)
+
+  return boxes.map(([left, top, right, bottom]) => {
+    const inked = []
+    for (let y = top; y < bottom; y++) {
+      for (let at = y * size[0] + left; at < y * size[0] + right; at++) {
+        if (shown[at] !== behind[at]) inked.push(at)
+      }
+    }
+
+    if (inked.length === 0) return 1
+    const boldness = (at) => contrast(shown[at], behind[at])
+    const ink = shown[inked.reduce((best, at) => boldness(at) > boldness(best) ? at : best)]
+    return inked.reduce((least, at) => Math.min(least, contrast(ink, behind[at])), Infinity)
+  })
+}
+
+async function check(open, { name, address = "/", steps }, forcedColors) {
+  const tab = await open(address, size, { zoom, forcedColors })
+  await inOrder("Pause", ...steps)(tab)
+  await tab.nextFrame(500)
+  const shown = luminances(await tab.screenshot())
+  async function expectAtLeast(least, what, selector) {
+    const found = await contrastsOf(tab, shown, selector), worst = Math.min(...found)
+    report(found.length > 0 && worst >= least, `${name}, ${forcedColors}: ${what}, ${worst.toFixed(1)} to 1`)
+  }
+
+  await expectAtLeast(4.5, "the map's text", ".speed-map :is(text, h2, .legend, .fitting)")
+  await tab.close()
+}
+
+await withBrowser(process.env.SITE, async (open) => {
+  for (const scene of scenes) {
+    for (const forcedColors of ["light", "dark"]) await check(open, scene, forcedColors)
+  }
+})
