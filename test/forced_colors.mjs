@@ -3,17 +3,25 @@
 // the pixels of what's drawn straight on that background, against the same pixels without it.
 import { withBrowser } from "./support/browser.mjs"
 import { report } from "./support/dragging.mjs"
-import { inOrder } from "./support/film.mjs"
+import { accuse, inOrder, mysteryX } from "./support/film.mjs"
 import { luminances } from "./support/light.mjs"
 
 // At this zoom, even a thin stroke has some solid pixels.
 const zoom = 2, size = [zoom * 700, zoom * 2000]
 
-const scenes = [{ name: "an answered puzzle", address: "/?puzzle=4-77", steps: ["22 turns a second"] }]
+// These are all the screens that have a map.
+const scenes = [
+  { name: "an answered puzzle", address: "/?puzzle=4-77", steps: ["22 turns a second"] },
+  { name: "a hint", address: "/?puzzle=4-77", steps: ["Take a hint"], hasReplay: false },
+  { name: "a lesson", steps: ["Speed 6"] },
+  { name: "an answered mystery", address: mysteryX, steps: [accuse("35")] },
+  { name: "the lab", steps: ["Lab"] },
+]
 
 const contrast = (one, other) => (Math.max(one, other) + 0.05) / (Math.min(one, other) + 0.05)
 
-// For each match, the least contrast that its ink has with anything behind it.
+// For each match, the least contrast that its ink has with anything behind it, and the usual one.
+// Text needs the first, but a line may cross another.
 async function contrastsOf(tab, shown, selector) {
   const boxes = await tab.run((selector) => [...document.querySelectorAll(selector)].map((part) => {
     part.style.visibility = "hidden"
@@ -31,24 +39,33 @@ async function contrastsOf(tab, shown, selector) {
       }
     }
 
-    if (inked.length === 0) return 1
+    if (inked.length === 0) return { least: 1, usual: 1 }
     const boldness = (at) => contrast(shown[at], behind[at])
     const ink = shown[inked.reduce((best, at) => boldness(at) > boldness(best) ? at : best)]
-    return inked.reduce((least, at) => Math.min(least, contrast(ink, behind[at])), Infinity)
+    const contrasts = Float32Array.from(inked, (at) => contrast(ink, behind[at])).sort()
+    return { least: contrasts[0], usual: contrasts[contrasts.length >> 1] }
   })
 }
 
-async function check(open, { name, address = "/", steps }, forcedColors) {
+async function check(open, { name, address = "/", steps, hasReplay = true }, forcedColors) {
   const tab = await open(address, size, { zoom, forcedColors })
   await inOrder("Pause", ...steps)(tab)
   await tab.nextFrame(500)
   const shown = luminances(await tab.screenshot())
-  async function expectAtLeast(least, what, selector) {
-    const found = await contrastsOf(tab, shown, selector), worst = Math.min(...found)
+  const measure = async (kind, selector) => (await contrastsOf(tab, shown, selector)).map((part) => part[kind])
+  function expectAtLeast(least, what, found) {
+    const worst = Math.min(...found)
     report(found.length > 0 && worst >= least, `${name}, ${forcedColors}: ${what}, ${worst.toFixed(1)} to 1`)
   }
 
-  await expectAtLeast(4.5, "the map's text", ".speed-map :is(text, h2, .legend, .fitting)")
+  const text = ".speed-map :is(h2, .legend, .fitting), svg text"
+  expectAtLeast(4.5, "the map's text, and any in a drawing", await measure("least", text))
+  if (hasReplay) expectAtLeast(3, "the spirals", await measure("usual", ".trail"))
+
+  // A bar that fits has to stand out from the others, which still have to be seen.
+  const others = await measure("usual", ".bar:not(.fits)")
+  expectAtLeast(3, "the other bars", others)
+  expectAtLeast(1.5 * Math.max(...others), "the bars that fit", await measure("usual", ".bar.fits"))
   await tab.close()
 }
 
