@@ -58,6 +58,7 @@ Anywhere on the page:
     - The replay's discs follow its slider at once, but turn round at most five times a second.
     - The lab's replay and map change at most five times a second. So do its cameras and meters, above 200% zoom or on a display as dense as that, such as a phone's.
     - Only the middle of a slider's thumb is bright.
+27. In forced colors, light or dark, all of the map's text has a contrast of at least 4.5 to 1, and the bars that fit are the boldest. The replay's discs keep a dark ground for their spirals.
 
 ## What's proved
 
@@ -113,13 +114,14 @@ These stop at whole numbers. Turning them into angles is only tested.
 - Rule 18. All 125,414 mysteries that the rules allow are made, and their codes are read back and recorded. A sample is tried with each letter changed, dropped, added or swapped. (mystery.tests, mystery_code.tests)
 - That a mystery's deal ends, and favors no suspect and no place on the dial, over 80,000 deals. (mystery.tests)
 - Rule 14 on the page itself: X and Y have the same markup and pixels through the same steps. (test/secret.mjs)
-- All that's drawn or written: the screens, meters, replay, chart and explanations are read back and compared with answers worked out by hand, and every sum that the replay can write is checked. One test checks that forward is clockwise once the styles have been applied, and another wins the whole game from the drawings alone. The icons and colors have only been looked at.
+- All that's drawn or written: the screens, meters, replay, chart and explanations are read back and compared with answers worked out by hand, and every sum that the replay can write is checked. One test checks that forward is clockwise once the styles have been applied, and another wins the whole game from the drawings alone. The icons and the ordinary colors have only been looked at.
 - Rule 9, on 60 drawn mixes of sound, damaged and absent parts. (saving.tests)
 - Rules 20 to 23 on the page, and that a mystery counts once across reloads and tabs. That takes in tabs that have slept through a change, damaged notes, a full storage, and two tabs that are compared with a plain diary. (keeping.tests)
 - Rule 24, with Chromium's storage filled to its last character. (test/full_storage.mjs)
 - Rule 10, by a walk through the lessons, a puzzle of each level, mysteries with each verdict and the lab. (test/narrow.mjs)
 - Rule 25, for extreme and drawn settings, at 13 widths for each size of text, and zoomed. (test/steady_lab.mjs)
 - Rule 26. test/any_drag.mjs films each part of the lab at 400% while a slider races, and test/dragged_flashing.mjs films a sweep of the replay from 100% to 400%. Page tests count the changes in each second of a drag. (lab.tests, replay.tests)
+- Rule 27, by the pixels of each screen that has a map, in Chromium's two emulated themes. (test/forced_colors.mjs)
 - Rule 11, in windows up to 2,000 pixels wide and at each size of text, and the rings' thickness. (test/legible.mjs)
 - The controls, and saved progress: in two tabs, with the storage full, and as earlier versions saved it.
 - Rule 4. One test checks that no frame's markup is blank, faded or covered, and another fails at any new animation, transition or filter in the project's style sheets. test/flashing.mjs and test/mystery_flashing.mjs film eleven scenes in Chromium, for a second each, and measure their pixels:

@@ -5,3 +5,8 @@
 .tag path { stroke: var(--tint); stroke-width: 2 }
 .shaft { fill: none; stroke: var(--pen); stroke-width: 4.5 }
 .head { fill: var(--pen); stroke: #fff; stroke-width: 1.2; stroke-linejoin: round }
+
+/* The spiral keeps its camera's color, so it keeps its dark ground too. */
+@media (forced-colors: active) {
+  .dial { forced-color-adjust: none; border-radius: 50%; background: var(--well) }
+}

@@ -20,3 +20,12 @@ p { font-size: 0.8rem }
   svg { margin-bottom: 0.25rem }
   .crowded text:nth-of-type(even) { transform: translateY(0.8rem) }
 }
+
+/* Forced colors replace the background, but leave an SVG's own colors alone. */
+@media (forced-colors: active) {
+  .name, .scale text, .labels text, .both { fill: CanvasText }
+  .axis { stroke: CanvasText; stroke-opacity: 0.25 }
+  .labels line { stroke: CanvasText }
+  .bar, .bar.fits { stroke: CanvasText; fill: CanvasText }
+  .bar:not(.fits) { opacity: 0.55 }
+}
