@@ -337,6 +337,19 @@ test "a sleeping tab that makes room for a star doesn't get back a mystery that 
   expect tally(tab) == if is_answered { ["0", "0"] } else { ["1", "1"] }
 }
 
+const refusal = "Give a whole number from 7 to 60."
+
+test "an answer that was refused isn't left on the mystery that another tab brings" {
+  (one, other) = (open_kept("pnrhjhcw"), open_detective())
+  accuse(one, "99")
+  other.click("Film at 14")
+  expect one.value(field) == "99" and one.is_visible(refusal)
+  accuse(other, "34")
+  expect is_fresh(one) and code(one) != "pnrhjhcw"
+  expect one.value(field) == "" and not one.is_visible(refusal)
+  expect tally(one) == ["1", "1"] and tally(other) == ["1", "1"]
+}
+
 type Step = film | cross | answer | reload | link | switch_tab
 
 // What she has done in her own mystery.
