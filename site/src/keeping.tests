@@ -350,6 +350,24 @@ test "an answer that was refused isn't left on the mystery that another tab brin
   expect tally(one) == ["1", "1"] and tally(other) == ["1", "1"]
 }
 
+test "her typing and its message last just as long as their mystery, however she hears of a change" {
+  set_time_limit(120s)
+  tab = open_kept("pnrhjhcw")
+  accuse(tab, "99")
+  tab.type(field, "3")
+  notes = each<Text?>(x_filmed, "[", x_filmed.replace("pnrhjhcw", "zhcxpgrv"), none)
+  (before, after) =
+    each<(List<Str>, List<Str>)>(([], []), (["Lab"], ["Detective"]), ([], ["Film at 8"]))
+  for step in before { tab.click(step) }
+  tab.store(:local, "mystery", notes, is_heard: after != ["Film at 8"])
+  for step in after { tab.click(step) }
+
+  is_same = notes == x_filmed or notes == "["
+  expect (code(tab) == "pnrhjhcw") == is_same
+  expect tab.value(field) == if is_same { "3" } else { "" }
+  expect tab.is_visible(refusal) == is_same and tab.attribute(field, "aria-invalid") == "{is_same}"
+}
+
 type Step = film | cross | answer | reload | link | switch_tab
 
 // What she has done in her own mystery.
