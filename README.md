@@ -48,7 +48,7 @@ In Detective:
 20. A reload, or a later visit, changes nothing in a dealt mystery that she hasn't answered, apart from a half-typed answer. It keeps its speed, its dial, her films in order, the one that camera B shows and her crosses, and it still counts. Once it's answered, it never comes back. It doesn't change which of the four tabs the page opens on.
 21. A linked mystery isn't kept, and hers waits meanwhile. "Next mystery" brings hers back, even if it's like the linked one, and so does a visit without the link.
 22. A kept mystery that can't be read gives way to a new one, with no notice. If the browser won't save a change, she plays on with no notice, and a reload deals a new one, so that it can't give her a film back.
-23. The browser's tabs share the kept mystery, with its two films and its one answer. When it's answered in one, or the storage is cleared, the others get a new one.
+23. The browser's tabs share the kept mystery, with its two films and its one answer. When it's answered in one, or the storage is cleared, the others get a new one. A mystery that replaces another starts with an empty field and no message. While it's the same, her typing stays.
 24. Keeping a mystery never costs her a star, a streak or a score. It's saved apart from them, and gives up its room if they need it.
 
 Anywhere on the page:
@@ -92,7 +92,7 @@ These stop at whole numbers. Turning them into angles is only tested.
 - Every mystery keeps rules 12 and 13, whether it's dealt, linked or kept. The two parts about chance are only tested. (lineup.stet, mystery.stet)
 - One film at the sure rate can prove any mystery, and an answer with no film never does. The verdict, the speeds or evidence that it names, the rival and camera B's rate are as rules 15 and 16 say. One of the replay's two cameras always tells the rival from the real speed. (verdict.stet)
 - She has at most two films, at different rates on the dial, and going back to one costs nothing. A mystery doesn't change once it's answered. (inquiry.stet)
-- Until she answers, the page isn't given the real speed, except in the link's code. It draws the lowest speed that fits her evidence. That speed, the suspects, the dial and the rates that she may film are the same whichever fitting speed is real. That the code is used only to copy the link and keep the mystery is tested. (inquiry.stet)
+- Until she answers, the page isn't given the real speed, except in the link's code. It draws the lowest speed that fits her evidence. That speed, the suspects, the dial and the rates that she may film are the same whichever fitting speed is real. That the code is used only to copy the link, keep the mystery and tell it from the next is tested. (inquiry.stet)
 - A mystery is practice just when it comes from a link. Only a proved verdict that isn't practice is scored, and at most once. (app.stet, casebook.stet, inquiry.stet)
 - Scoring it adds one to Proved, and to With one film if she filmed once, up to 4,294,967,295. It changes nothing else. (progress.stet)
 - An unanswered mystery that's written down reads back the same, with her films, the one that she's watching and her crosses. That rests on its link's code reading back, which is tested for every mystery. A linked or answered one is never written down. (inquiry.stet)

@@ -5,8 +5,18 @@ import ./inquiry
 import ./verdict { Debrief }
 import ./wording
 
+// These aren't the form's own, so that they outlast a visit to the lab.
 var typed = ""
 var is_refused = false
+
+live mystery_code = casebook.attempt.code()
+
+task start_afresh {
+  restart on @mystery_code
+
+  @typed = ""
+  @is_refused = false
+}
 
 fn submit() {
   guess = inquiry.read_guess(@typed)
