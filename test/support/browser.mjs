@@ -63,8 +63,8 @@ function connect(chromium) {
   })
 }
 
-async function openTab(send, url, size, { textSize = 16, zoom = 1, forcedColors } = {}) {
-  const { browserContextId } = await send("Target.createBrowserContext")
+async function openTab(send, url, size, { textSize = 16, zoom = 1, forcedColors, isLasting, prepare } = {}) {
+  const { browserContextId } = isLasting ? {} : await send("Target.createBrowserContext")
   const { targetId } = await send("Target.createTarget", { url: "about:blank", browserContextId })
   const { sessionId } = await send("Target.attachToTarget", { targetId, flatten: true })
   const call = (method, params) => send(method, params, sessionId)
@@ -105,7 +105,10 @@ async function openTab(send, url, size, { textSize = 16, zoom = 1, forcedColors 
     await call("Emulation.setEmulatedMedia", { features })
   }
 
+  const source = prepare ? `(${prepare[0]})(...${JSON.stringify(prepare.slice(1))})` : ""
+  const { identifier } = await call("Page.addScriptToEvaluateOnNewDocument", { source })
   await load()
+  await call("Page.removeScriptToEvaluateOnNewDocument", { identifier })
   return {
     run,
     resize,
@@ -130,12 +133,8 @@ async function openTab(send, url, size, { textSize = 16, zoom = 1, forcedColors 
   }
 }
 
-// Calls `work` with a function that opens an address in a new tab, whose size is in the display's
-// pixels. Its settings are the browser's `textSize`, in pixels, its `zoom`, where 2 is 200%, and its
-// `forcedColors`, which may be "light" or "dark".
-export async function withBrowser(site, work) {
+function launch(profile) {
   const { CHROME, CHROME_PATH, STET_NO_BROWSER_SANDBOX } = process.env
-  const profile = await mkdtemp(join(tmpdir(), "spinning-"))
   const flags = [
     "--headless",
     "--remote-debugging-pipe",
@@ -148,16 +147,36 @@ export async function withBrowser(site, work) {
   ]
 
   const stdio = ["ignore", "ignore", "ignore", "pipe", "pipe"]
-  const chromium = spawn(CHROME_PATH ?? CHROME ?? "chromium", flags, { stdio })
+  const chromium = spawn(CHROME_PATH ?? CHROME ?? "chromium", flags, { stdio, detached: true })
   const hasEnded = once(chromium, "exit")
-  const send = connect(chromium)
+  return {
+    send: connect(chromium),
+    quit: () => (chromium.kill(), hasEnded),
+    // It has a process group of its own, so none of its processes gets the chance to save anything.
+    kill: () => (process.kill(-chromium.pid, "SIGKILL"), hasEnded),
+  }
+}
+
+// Calls `work` with a function that opens an address in a new tab, whose size is in the display's
+// pixels. Its settings are the browser's `textSize`, in pixels, its `zoom`, where 2 is 200%, and its
+// `forcedColors`, which may be "light" or "dark". `prepare` is a function and its arguments, to run
+// once before the page does. A tab has its own storage, unless it `isLasting`.
+//
+// `work` also gets a function that kills the browser, and starts it again.
+export async function withBrowser(site, work) {
+  const profile = await mkdtemp(join(tmpdir(), "spinning-"))
+  let browser = launch(profile)
   const server = await serve(site)
   const origin = `http://127.0.0.1:${server.address().port}`
+  async function crash() {
+    await browser.kill()
+    browser = launch(profile)
+  }
+
   try {
-    return await work((address, size, settings) => openTab(send, origin + address, size, settings))
+    return await work((address, size, settings) => openTab(browser.send, origin + address, size, settings), crash)
   } finally {
-    chromium.kill()
-    await hasEnded
+    await browser.quit()
     server.close()
     await rm(profile, { recursive: true, force: true, maxRetries: 10 })
   }
