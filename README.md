@@ -59,6 +59,7 @@ Anywhere on the page:
     - The lab's replay and map change at most five times a second. So do its cameras and meters, above 200% zoom or on a display as dense as that, such as a phone's.
     - Only the middle of a slider's thumb is bright.
 27. In forced colors, light or dark, all of the map's text has a contrast of at least 4.5 to 1, and the bars that fit are the boldest. The replay's discs keep a dark ground for their spirals.
+28. A killed browser costs her nothing that she did two seconds before: finished lessons, stars, streaks, scores, or her mystery with its films and crosses. It's all back a moment after the page opens, which then goes to the tab and the level that it would have opened on. Her progress and her mystery come back from the same moment, so an answered one stays gone, and never counts twice. Known limits has the exceptions.
 
 ## What's proved
 
@@ -96,7 +97,7 @@ These stop at whole numbers. Turning them into angles is only tested.
 - A mystery is practice just when it comes from a link. Only a proved verdict that isn't practice is scored, and at most once. (app.stet, casebook.stet, inquiry.stet)
 - Scoring it adds one to Proved, and to With one film if she filmed once, up to 4,294,967,295. It changes nothing else. (progress.stet)
 - An unanswered mystery that's written down reads back the same, with her films, the one that she's watching and her crosses. That rests on its link's code reading back, which is tested for every mystery. A linked or answered one is never written down. (inquiry.stet)
-- The page's code writes to the browser's storage only where it saves her progress or keeps the mystery, and keeping writes nothing but the mystery. (app.stet, keeping.stet)
+- The page's code writes to the browser's storage only where it saves her progress, keeps the mystery, backs both up or puts the backup back. Keeping writes nothing but the mystery, and the only text that backing up writes is its own count. (app.stet, keeping.stet, backup.stet)
 
 **Where the proofs stop**
 
@@ -104,7 +105,8 @@ These stop at whole numbers. Turning them into angles is only tested.
 - Rule 19 is checked on every deal too. But the comparison that it uses is only tested, and so is that "Next mystery" compares with the mystery that she has just played.
 - "At most once" and "at most two films" are proved for one attempt in one tab. That a reload, another tab or the page itself never gives her a second attempt is only tested. So is that her kept mystery is saved at each step, and comes back after a reload or a link.
 - That a score is really saved, and that saving changes nothing else, is only tested, since a claim can't see into Stet's storage.
-- The browser can still lose stars, proofs and films. That happens if its storage is full, cleared or damaged past reading, or if two tabs save within a few milliseconds of each other. If the browser is killed, it can lose about the last minute of play, and bring back a mystery that she answered in that time (REVIEWS.md).
+- The browser can still lose stars, proofs and films. That happens if its storage is full, cleared or damaged past reading, or if two tabs save within a few milliseconds of each other.
+- Putting the backup back replaces her progress without any scoring. That it only brings back what a kill took is only tested.
 - The proofs of when the page scores and saves rest on Stet's model of a page, which is experimental.
 
 ## What's only tested
@@ -118,6 +120,7 @@ These stop at whole numbers. Turning them into angles is only tested.
 - Rule 9, on 60 drawn mixes of sound, damaged and absent parts. (saving.tests)
 - Rules 20 to 23 on the page, and that a mystery counts once across reloads and tabs. That takes in tabs that have slept through a change, damaged notes, a full storage, and two tabs that are compared with a plain diary. (keeping.tests)
 - Rule 24, with Chromium's storage filled to its last character. (test/full_storage.mjs)
+- Rule 28, by killing Chromium (test/killed.mjs), and by putting the stored text back to drawn moments in two tabs' play. That takes in what earlier versions saved, links, a damaged backup and a full storage. (backup.tests)
 - Rule 10, by a walk through the lessons, a puzzle of each level, mysteries with each verdict and the lab. (test/narrow.mjs)
 - Rule 25, for extreme and drawn settings, at 13 widths for each size of text, and zoomed. (test/steady_lab.mjs)
 - Rule 26. test/any_drag.mjs films each part of the lab at 400% while a slider races, and test/dragged_flashing.mjs films a sweep of the replay from 100% to 400%. Page tests count the changes in each second of a drag. (lab.tests, replay.tests)
@@ -139,6 +142,14 @@ These stop at whole numbers. Turning them into angles is only tested.
 - A link's code is scrambled, and not encrypted. Anyone who reads mystery_code.stet can work out the speed. The kept mystery is saved under that code.
 - A browser has no lock on its storage. So a mystery could count twice if two tabs prove it within a few milliseconds of each other, or if a tab sleeps through its answer and wakes to find the kept mystery damaged.
 - A tab that's still running the page from before Detective drops Proved and With one film when it saves.
+- Her play is backed up to a file in the browser after each step. A kill can still lose the last minute or so if:
+  - the browser's storage or disk is full, or it refuses the page its files (IndexedDB);
+  - she closed the tab within a moment of her last step, before the file was written, which loses that step;
+  - she played in a tab that's still running a page from before there were backups.
+- On the first visit after a kill, a step that she takes before the backup has been read is undone by it. Reading it took about a fifth of a second on a busy machine.
+- A slow second tap on "Next puzzle" can answer the new puzzle.
+- A phone shows a hint's cost only once it's taken.
+- A long link can push the copy warning's close button off a narrow screen.
 
 ## The code
 
@@ -147,8 +158,10 @@ The page is all in site/src, and the scripts that film and measure it are in tes
 | | |
 |-|-|
 | Rules, with no vars or views | motion, scene, shutter, sweep, puzzle, levels, ticket, round, lineup, mystery, mystery_code, verdict, inquiry, progress, lessons, wording |
-| State | playback, game, casebook, saving, keeping |
+| State | playback, game, casebook, saving, keeping, backup |
 | Drawings | plate, monitor, rig, stage, dial, replay, speed_map |
 | Screens and their parts | app, learn, play, question, review, detective, clues, finding, score, share, lab, slider, steady |
 
 It uses Stet's look, with its alert, and its tabs, toasts, tooltips and icons. It has no table, dialog, menu or shortcut that another part would fit.
+
+It leaves Stet's `:unsent` storage, which also outlasts a kill. Moving there would part her saves from those of any tab that's running an earlier page, and it doesn't say when it has finished putting things back, which the opening screen has to know.

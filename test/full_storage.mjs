@@ -11,7 +11,6 @@ const progress = (changes) => JSON.stringify({
 
 // This runs in the page. It leaves no room for one more character.
 function fillStorage(items) {
-  localStorage.clear()
   for (const [key, text] of Object.entries(items)) localStorage.setItem(key, text)
   let filler = ""
   for (let size = 2 ** 23; size >= 1; size /= 2) {
@@ -55,9 +54,7 @@ const scenes = [
 
 await withBrowser(process.env.SITE, async (open) => {
   for (const { name, before, steps, after, isWarned = false } of scenes) {
-    const tab = await open("/", [1280, 900])
-    await tab.run(fillStorage, { progress: before, mystery: notesOnX })
-    await tab.load()
+    const tab = await open("/", [1280, 900], { prepare: [fillStorage, { progress: before, mystery: notesOnX }] })
     await inOrder(...steps)(tab)
     const found = await tab.run(() => ({
       progress: localStorage.getItem("progress"),

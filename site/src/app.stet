@@ -2,6 +2,7 @@ import icons { Icon }
 import widgets/tabs
 import widgets/toasts
 import widgets/tooltips
+import ./backup
 import ./casebook
 import ./detective { Detective }
 import ./game
@@ -18,13 +19,19 @@ import ./saving
 
 // Nothing on the page takes away a star. Only saving's three functions save her progress. That all
 // they do is call a method of Progress, which has to keep what has been won, is only tested
-// (score.tests). keeping.store is proved to write no key but the kept mystery's.
+// (score.tests). keeping.store is proved to write no key but the kept mystery's, and
+// backup.write_file none but its own. That backup.put_back only brings back what a kill took is
+// tested (backup.tests).
 claim never uses Storage.set except [
   saving.record,
   saving.finish_lessons,
   saving.record_proof,
   keeping.store,
+  backup.write_file,
+  backup.put_back,
 ]
+
+claim never uses backup.put_back except [backup.recover]
 
 // A round is recorded once. Only its answer makes a Receipt, and only recording it uses that up.
 claim never uses Receipt.cash except [saving.record]
@@ -76,6 +83,15 @@ var mode = opening_mode()
 fn opening_mode() -> Mode {
   if casebook.has_link() { return :detective }
   if game.is_newcomer() { :learn } else { :play }
+}
+
+// What a killed browser lost comes back a moment after the page has opened without it.
+task recover_from_a_kill {
+  if not await backup.recover() { return }
+  saving.read_again()
+  _ = casebook.catch_up()
+  game.reopen()
+  if @mode == :learn { @mode = opening_mode() }
 }
 
 fn start_playing() {

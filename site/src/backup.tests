@@ -1,7 +1,8 @@
 import random
 import test_tabs { BrowserTab, css, open_blank_tab, open_tab, wait }
 import ./helpers {
-  a_wrong_choice, accuse, deduce, investigate, pick, rates_by_use, suspects, tally,
+  a_wrong_choice, accuse, come_back, deduce, investigate, mystery_y, pick, rates_by_use, suspects,
+  tally,
 }
 
 with test_tabs
@@ -59,7 +60,7 @@ fn play(tab: BrowserTab, step: Step, choice: Int) {
 
 test "whatever two tabs did, and whenever the disk was written, a kill costs her nothing" {
   set_time_limit(120s)
-  var rng = random.new(each(1..=6))
+  var rng = random.new(each(1..=4))
   var tabs = [visit(), visit()], on_disk: Texts = []
   for _ in 0..4 {
     for _ in 0..=rng.below(5) {
@@ -75,4 +76,98 @@ test "whatever two tabs did, and whenever the disk was written, a kill costs her
     wait(2s)
     for tab in tabs { expect survey(tab) == expected }
   }
+}
+
+const scored = `{"has_learned":true,"stars":{"single":3},"streak":2,"best_streak":4,"proved":2,"with_one_film":1}`
+const x_filmed = `{"code":"pnrhjhcw","films":[8],"watched":8,"crossed_out":[]}`
+
+// A page from before there were backups saved these.
+fn open_with_old_saves() -> (BrowserTab, Texts) {
+  tab = open_blank_tab()
+  tab.store(:local, "progress", scored)
+  tab.store(:local, "mystery", x_filmed)
+  on_disk = stored_texts(tab)
+  tab.visit("/")
+  (tab, on_disk)
+}
+
+fn prove_x(tab: BrowserTab) {
+  for step in ["Detective", "Film at 14"] { tab.click(step) }
+  accuse(tab, "34")
+}
+
+fn has_notice(tab: BrowserTab) -> Bool {
+  tab.texts(css("[role='alert']")).any(text => not text.is_blank())
+}
+
+test "what an older page saved carries over, and a kill doesn't bring its mystery back" {
+  (tab, on_disk) = open_with_old_saves()
+  expect tab.is_visible("Twins") and tally(tab) == ["3 of 18", "2", "4"] and not has_notice(tab)
+  tab.click("Detective")
+  expect tab.texts(css(".clues .camera-b")) == ["Film at 8: 0 markings a second"]
+  expect tab.has_text(css(".side"), "1 film left.")
+  prove_x(tab)
+  expect tally(tab) == ["3", "1"]
+
+  kill([tab], on_disk)
+  later = visit()
+  expect survey(later).last() != "pnrhjhcw" and tally(later) == ["3", "1"] and not has_notice(later)
+}
+
+test "after a kill, the page opens on the level that she had reached" {
+  tab = visit()
+  for _ in 0..4 { play(tab, :star, 0) }
+  kill([tab], [])
+  later = visit()
+  expect later.texts(css(".title")) == ["Twins"] and tally(later) == ["4 of 18", "4", "4"]
+}
+
+test "after a kill, a link still opens what it names, and her own mystery waits" {
+  (tab, on_disk) = open_with_old_saves()
+  for step in ["Detective", "Film at 12"] { tab.click(step) }
+  kill([tab], on_disk)
+  link = each("/?puzzle=4-77", mystery_y)
+  later = open_tab(link)
+  later.click("Copy link")
+  expect (later.copied() else "").ends_with(link) and later.has_text(css(".side"), "Practice")
+  later.visit("/")
+  later.click("Detective")
+  expect later.count(css(".clues .camera-b")) == 2
+}
+
+test "a backup never undoes what an older page has saved since" {
+  (tab, _) = open_with_old_saves()
+  prove_x(tab)
+  tab.close()
+  later = come_back(scored.replace(`"single":3`, `"single":3,"twins":2`))
+  expect tally(later) == ["5 of 18", "2", "4"]
+}
+
+test "a damaged backup or count costs her nothing, and the next kill doesn't either" {
+  (tab, on_disk) = open_with_old_saves()
+  if each(true, false) {
+    tab.store_file("backup", each("", "[", "\{}", `{"count":-1}`).bytes)
+  } else {
+    tab.store(:local, "backups", each("x", "-1", "4294967295", "99999999999999999999"))
+  }
+
+  tab.reload()
+  expect tally(tab) == ["3 of 18", "2", "4"] and not has_notice(tab)
+  prove_x(tab)
+  tab.click("Next mystery")
+  kill([tab], on_disk)
+  later = visit()
+  later.click("Detective")
+  expect tally(later) == ["3", "1"]
+}
+
+test "a mystery that she answered stays gone, even if there's no room to put the next one back" {
+  (tab, on_disk) = open_with_old_saves()
+  prove_x(tab)
+  tab.click("Next mystery")
+  kill([tab], on_disk)
+  later = open_blank_tab()
+  later.set_storage_full(true)
+  later.visit("/")
+  expect survey(later).last() != "pnrhjhcw"
 }

@@ -66,7 +66,7 @@ pub fn move_on() {
 
 // Takes in what other tabs have done, and returns whether the same mystery is still on the page. A
 // tab that was asleep has heard nothing, so each of her steps begins with this.
-fn catch_up() -> Bool {
+pub fn catch_up() -> Bool {
   if not keeping.is_behind() { return true }
   code = @attempt.code()
   move_on()

@@ -41,11 +41,13 @@ fn random_ticket(chosen: Level) -> Ticket {
   Ticket { level: chosen, seed: Random.below(ticket.seed_count) }
 }
 
+fn opening_level() -> Level { saving.standing.first_unfinished() else :by_eye }
+
 fn first_round(link: Ticket?) -> Round {
   claim result.is_practice == (link is not none)
   claim if link is some(linked) { result.ticket == linked }
 
-  opening = link else random_ticket(saving.standing.first_unfinished() else :by_eye)
+  opening = link else random_ticket(opening_level())
   Round(opening, is_practice: link is not none)
 }
 
@@ -68,6 +70,11 @@ pub fn deal(chosen: Level) {
 // Pressing the level that's already open doesn't throw its puzzle away.
 pub fn open(chosen: Level) {
   if chosen != @level { deal(chosen) }
+}
+
+// Goes to the level that the page would have opened on, had it known of all her stars.
+pub fn reopen() {
+  if not @attempt.is_practice { open(opening_level()) }
 }
 
 fn end_round(speed: Speed) -> Receipt? {

@@ -11,6 +11,9 @@ pub const key = "mystery"
 // The notes on the page's mystery, as this tab last kept them. It's none if that one isn't kept.
 var shared: Text? = none
 
+// Each of this tab's writes is backed up.
+pub var write_count = 0
+
 fn stored() -> Text? { Storage.get(:local, key) }
 
 fn store(text: Str?) -> Bool {
@@ -43,8 +46,12 @@ pub fn keep(attempt: Inquiry) {
   kept = find()
   if kept is some(other) and other.code() != attempt.code() { return }
 
-  // If there's no room, the older notes have to go, or a reload would give her a film back.
-  if kept != attempt and not store(attempt.notes()) { _ = store(none) }
+  if kept != attempt {
+    // If there's no room, the older notes have to go, or a reload would give her a film back.
+    if not store(attempt.notes()) { _ = store(none) }
+    @write_count += 1
+  }
+
   @shared = stored()
 }
 

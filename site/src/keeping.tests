@@ -172,7 +172,7 @@ test "a damaged mystery gives way to a new one, with no notice and no loss" {
   tab.click("Detective")
   expect is_fresh(tab) and tally(tab) == ["2", "1"] and not has_notice(tab)
   expect tab.stored(:local, "progress") == scored
-  expect tab.stored_keys(:local) == ["mystery", "progress"]
+  expect tab.stored_keys(:local) == ["backups", "mystery", "progress"]
 
   named = code(tab)
   reload(tab)

@@ -7,7 +7,7 @@ import ./keeping
 import ./progress { Progress }
 import ./round { Receipt }
 
-const key = "progress"
+pub const key = "progress"
 
 live slot = storage.slot(key, Progress(), from_text: readable_part)
 pub live standing = @slot.value
@@ -15,6 +15,9 @@ pub live standing = @slot.value
 // Whether some saved progress couldn't be read. The next save mends the text, but this stays true
 // until a reload, so that she's still told.
 pub var has_dropped = is_damaged()
+
+// Each of this tab's writes is backed up.
+pub var write_count = 0
 
 live other_tabs = storage.watch(key, on.outside_change: look_for_damage())
 
@@ -28,18 +31,22 @@ fn look_for_damage() {
   if is_damaged() { @has_dropped = true }
 }
 
+pub fn read_again() { @slot.read_again() }
+
 // If the storage is full, what she has won comes before the kept mystery. The slot still holds the
 // change that it couldn't save.
-fn retry_if_full() {
+fn finish_saving() {
   if @slot.has_failed {
     keeping.make_room_for(() => @slot.change(_ => {}))
   }
+
+  @write_count += 1
 }
 
 pub fn finish_lessons() {
   look_for_damage()
   @slot.change(it => it.finish_lessons())
-  retry_if_full()
+  finish_saving()
 }
 
 // Returns whether this earned the level's last star.
@@ -47,7 +54,7 @@ pub fn record(take receipt: Receipt) -> Bool {
   (level, outcome) = receipt.cash()
   look_for_damage()
   is_last_star = @slot.change(it => it.record(level, outcome))
-  retry_if_full()
+  finish_saving()
   is_last_star
 }
 
@@ -55,5 +62,5 @@ pub fn record_proof(take credit: Credit) {
   is_one_film = credit.cash()
   look_for_damage()
   @slot.change(it => it.record_proof(is_one_film))
-  retry_if_full()
+  finish_saving()
 }

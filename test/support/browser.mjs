@@ -83,7 +83,7 @@ async function openTab(send, url, size, { textSize = 16, zoom = 1, forcedColors,
     return call("Emulation.setDeviceMetricsOverride", { width, height, deviceScaleFactor: zoom, mobile: false })
   }
 
-  // Opens the address, or opens it afresh.
+  // Opens the address, and waits until the page is drawn.
   async function load() {
     await call("Page.navigate", { url })
     await run(async () => {
@@ -112,7 +112,6 @@ async function openTab(send, url, size, { textSize = 16, zoom = 1, forcedColors,
   return {
     run,
     resize,
-    load,
     nextFrame: (milliseconds) => run((milliseconds) => nextFrame(milliseconds), milliseconds),
     click: (label) => run(async (label) => {
       const hasLabel = (button) => (button.ariaLabel ?? button.textContent) === label
