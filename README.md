@@ -56,7 +56,7 @@ Anywhere on the page:
 25. Changing a number in the lab moves none of its controls, the replay's included, at any width from 320 pixels, text size or zoom up to 400%. Words that change keep room for the longest that they could be, so nothing is cut off.
 26. However she drags a slider, at most a quarter of any 341 by 256 pixels flashes, at any text size or zoom up to 400%. What she stops at is shown within about a quarter of a second.
     - The replay's discs follow its slider at once, but turn round at most five times a second.
-    - The lab's replay and map change at most five times a second. So do its cameras and meters, above 200% zoom or on a display as dense as that, such as a phone's.
+    - The lab's replay and map change at most five times a second. So do its cameras and meters, where the display has more than two pixels across each of the page's, as on most phones or above 200% zoom.
     - Only the middle of a slider's thumb is bright.
 27. In forced colors, light or dark, all of the map's text has a contrast of at least 4.5 to 1, and the bars that fit are the boldest. The replay's discs keep a dark ground for their spirals.
 28. A killed browser costs her nothing that she did two seconds before: finished lessons, stars, streaks, scores, or her mystery with its films and crosses. It's all back a moment after the page opens, which then goes to the tab and the level that it would have opened on. Her progress and her mystery come back from the same moment, so an answered one stays gone, and never counts twice. Known limits has the exceptions.

@@ -1,8 +1,9 @@
 #!/usr/bin/env node
 // Rule 4 while a slider is dragged, in the ways that players have tried.
 import { withBrowser } from "./support/browser.mjs"
-import { checkDrag, report, scrollTo, sliderAt, sliders, toAndFro } from "./support/dragging.mjs"
+import { checkDrag, scrollTo, sliderAt, sliders, toAndFro } from "./support/dragging.mjs"
 import { inOrder, lab } from "./support/film.mjs"
+import { report } from "./support/report.mjs"
 
 const size = [1536, 960]
 

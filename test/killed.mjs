@@ -5,8 +5,8 @@
 import { setTimeout as sleep } from "node:timers/promises"
 import { isDeepStrictEqual } from "node:util"
 import { withBrowser } from "./support/browser.mjs"
-import { report } from "./support/dragging.mjs"
 import { accuse, inOrder, solve } from "./support/film.mjs"
+import { report } from "./support/report.mjs"
 
 const x = JSON.stringify({ code: "pnrhjhcw", films: [], crossed_out: [] })
 const wait = (seconds) => () => sleep(1000 * seconds)

@@ -1,17 +1,13 @@
 #!/usr/bin/env node
 // The small things are large enough to see, at every size of text. A page test can't set that.
 import { textSizes, withBrowser } from "./support/browser.mjs"
+import { report } from "./support/report.mjs"
 
 // A ring's line, as a share of the disc's radius.
 const boldLine = 0.08
 
 const leastFrame = 44
 const [narrowest, widest, widthStep] = [390, 2000, 10]
-
-function report(passed, what) {
-  console.log(`${passed ? "ok" : "FAILED"}: ${what}`)
-  if (!passed) process.exitCode = 1
-}
 
 async function checkRings(open, textSize) {
   const tab = await open("/?puzzle=5-8", [390, 800], { textSize })

@@ -3,7 +3,8 @@
 // page's height, which would move them all if she had scrolled to its foot. Nothing is cut off to
 // that end. A page test can't set the size of the text.
 import { textSizes, withBrowser } from "./support/browser.mjs"
-import { report, sliders } from "./support/dragging.mjs"
+import { sliders } from "./support/dragging.mjs"
+import { report } from "./support/report.mjs"
 
 // Between them, these have the shortest and the longest of everything that the lab writes.
 const extremes = [

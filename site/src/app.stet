@@ -20,8 +20,8 @@ import ./saving
 // Nothing on the page takes away a star. Only saving's three functions save her progress. That all
 // they do is call a method of Progress, which has to keep what has been won, is only tested
 // (score.tests). keeping.store is proved to write no key but the kept mystery's, and
-// backup.write_file none but its own. That backup.put_back only brings back what a kill took is
-// tested (backup.tests).
+// backup.write_file no text but its count. That backup.put_back only brings back what a kill took
+// is tested (backup.tests).
 claim never uses Storage.set except [
   saving.record,
   saving.finish_lessons,

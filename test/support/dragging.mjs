@@ -1,5 +1,6 @@
 // Films a slider as it's dragged, and measures how much of an eyeful flashes.
 import { densestShare, flashingPixels, luminances, mostFlashing } from "./light.mjs"
+import { report } from "./report.mjs"
 
 export const sliders = {
   speed: "Turns a second",
@@ -13,11 +14,6 @@ export const sliderAt = (label) => `input[aria-label="${label}"]`
 
 export const scrollTo = (selector, block = "center") => (tab) =>
   tab.run((selector, block) => document.querySelector(selector).scrollIntoView({ block }), selector, block)
-
-export function report(passed, what) {
-  console.log(`${passed ? "ok" : "FAILED"}: ${what}`)
-  if (!passed) process.exitCode = 1
-}
 
 // A path gives the slider's value after so many seconds. This one goes there and back, again and again.
 export const toAndFro = (from, to, timesASecond) => (seconds) =>
