@@ -23,43 +23,53 @@ It's written in Stet, whose pages are experimental. It has been tried only in Ch
 
 ## The rules that it keeps
 
-1. Speeds and snapshot rates are whole numbers. The disc always turns clockwise.
-2. Apparent motion accounts exactly for the markings' symmetry: it's the shortest hop from a marking to any marking in the next snapshot. A hop of exactly half a gap is a tie, which goes "both ways" and has no sign. It's never a puzzle's real look.
-3. Only one offered speed fits both cameras, and each wrong one fits one of them. Neither camera is enough by itself.
-4. Snapshots replace each other without any bright flashing, at any setting, text size or zoom up to 400%. The disc's face stays as it is, and only the pattern on it moves. The face is dark, and the markings and rings that turn on it are less than a tenth of white brighter, which is too little to count as a flash. A turning drawing has a largest size, whatever the size of the text.
-5. In every puzzle, both cameras are fooled, and at least one picture moves.
-6. A link that has been sent goes on opening the same puzzle. So the rows of the table of levels, and the deal, can't change. A new level goes at the end.
-7. Nothing on the page takes away a star or lowers the best streak, and a round is recorded once.
-8. A linked puzzle never changes the score. Every puzzle that the page deals counts, even after a mangled link, or once its own link has been copied.
-9. No star that can still be read is lost. Damaged progress keeps each part that makes sense by itself: each level's stars, the streak, the best streak, the finished lessons, Proved and With one film. Any other part is taken as 0, or as not finished. A best streak below the streak is raised to it, and so is a Proved below With one film. Text that isn't a JSON object keeps nothing. If a part was dropped, and not merely absent, the page says so until it's reloaded.
-10. No screen scrolls sideways in a window 320 pixels wide, at any of Chromium's five text sizes.
-11. In a window of 390 pixels or more, a filmstrip's frames are at least 44 pixels wide. Where five don't fit in a row, they wrap like words.
+### The disc and the cameras
 
-In Detective:
+1. **Whole numbers.** Speeds and snapshot rates are whole numbers. The disc always turns clockwise.
+2. **Apparent motion** accounts exactly for the markings' symmetry: it's the shortest hop from a marking to any marking in the next snapshot. A hop of exactly half a gap is a tie, which goes "both ways" and has no sign. It's never a puzzle's real look.
 
-12. A mystery has 2 to 6 markings, and a speed from 7 to 60. Camera A's rate is from 5 to 20, and its picture moves, by at most a third of a gap. The suspects are the speeds from 7 to 60 that fit it. There are five to nine, and they're equally likely.
-13. The dial has five rates in order, from 5, 6, 7, 8, 9, 10, 12, 14, 15, 16, 18 and 20, and never camera A's. Exactly one is *sure*: every suspect looks different at it, so every mystery can be proved with one film. It has no favorite place on the dial.
-14. She may film at two rates, and go back to either for free. Her evidence is camera A and her films. Until she answers, nothing on the page but the link's code tells apart two speeds that both fit it.
-15. She answers once, with a whole number from 7 to 60, and filming ends. The verdict is *proved* just when only her speed fits her evidence, and *lucky* if she's right but others fit too. A *wrong* one names the first evidence that rules hers out, if any does.
-16. The rival is her speed if it's wrong, else the lowest other that fits her evidence, else the lowest other suspect. Camera B shows her first film that rules out the rival, or else the sure rate.
-17. Only a proved verdict adds to Proved, and to With one film if she filmed once. Neither ever falls, and stars and streaks are untouched. A mystery counts at most once, and a linked one never.
-18. Every mystery that rules 12 and 13 allow has a lasting link, which doesn't spell out its speed. A mangled link is ignored.
-19. When "Next mystery" deals, the new one differs from the last in its markings, camera A's rate or its suspects. If only its speed had to differ, the suspects wouldn't be equally likely.
-20. A reload, or a later visit, changes nothing in a dealt mystery that she hasn't answered, apart from a half-typed answer. It keeps its speed, its dial, her films in order, the one that camera B shows and her crosses, and it still counts. Once it's answered, it never comes back. It doesn't change which of the four tabs the page opens on.
-21. A linked mystery isn't kept, and hers waits meanwhile. "Next mystery" brings hers back, even if it's like the linked one, and so does a visit without the link.
-22. A kept mystery that can't be read gives way to a new one, with no notice. If the browser won't save a change, she plays on with no notice, and a reload deals a new one, so that it can't give her a film back.
-23. The browser's tabs share the kept mystery, with its two films and its one answer. When it's answered in one, or the storage is cleared, the others get a new one. A mystery that replaces another starts with an empty field and no message. While it's the same, her typing stays.
-24. Keeping a mystery never costs her a star, a streak or a score. It's saved apart from them, and gives up its room if they need it.
+### Puzzles
 
-Anywhere on the page:
+3. **One answer.** Only one offered speed fits both cameras, and each wrong one fits one of them. Neither camera is enough by itself.
+4. **Two illusions.** In every puzzle, both cameras are fooled, and at least one picture moves.
 
-25. Changing a number in the lab moves none of its controls, the replay's included, at any width from 320 pixels, text size or zoom up to 400%. Words that change keep room for the longest that they could be, so nothing is cut off.
-26. However she drags a slider, at most a quarter of any 341 by 256 pixels flashes, at any text size or zoom up to 400%. What she stops at is shown within about a quarter of a second.
-    - The replay's discs follow its slider at once, but turn round at most five times a second.
-    - The lab's replay and map change at most five times a second. So do its cameras and meters, where the display has more than two pixels across each of the page's, as on most phones or above 200% zoom.
-    - Only the middle of a slider's thumb is bright.
-27. In forced colors, light or dark, all of the map's text has a contrast of at least 4.5 to 1, and the bars that fit are the boldest. The replay's discs keep a dark ground for their spirals.
-28. A killed browser costs her nothing that she did two seconds before: finished lessons, stars, streaks, scores, or her mystery with its films and crosses. It's all back a moment after the page opens, which then goes to the tab and the level that it would have opened on. Her progress and her mystery come back from the same moment, so an answered one stays gone, and never counts twice. Known limits has the exceptions.
+### Mysteries
+
+5. **The suspects.** A mystery has 2 to 6 markings, and a speed from 7 to 60. Camera A's rate is from 5 to 20, and its picture moves, by at most a third of a gap. The suspects are the speeds from 7 to 60 that fit it. There are five to nine, and they're equally likely.
+6. **The dial** has five rates in order, from 5, 6, 7, 8, 9, 10, 12, 14, 15, 16, 18 and 20, and never camera A's. Exactly one is *sure*: every suspect looks different at it, so every mystery can be proved with one film. It has no favorite place on the dial.
+7. **Evidence.** She may film at two rates, and go back to either for free. Her evidence is camera A and her films. Until she answers, nothing on the page but the link's code tells apart two speeds that both fit it.
+8. **The verdict.** She answers once, with a whole number from 7 to 60, and filming ends. The verdict is *proved* just when only her speed fits her evidence, and *lucky* if she's right but others fit too. A *wrong* one names the first evidence that rules hers out, if any does.
+9. **The rival** is her speed if it's wrong, else the lowest other that fits her evidence, else the lowest other suspect. Camera B shows her first film that rules out the rival, or else the sure rate.
+10. **The next mystery.** When "Next mystery" deals, the new one differs from the last in its markings, camera A's rate or its suspects. If only its speed had to differ, the suspects wouldn't be equally likely.
+
+### Links and practice
+
+11. **Links last.** A link that has been sent goes on opening the same puzzle. So the rows of the table of levels, and the deal, can't change, and a new level goes at the end. Every mystery that rules 5 and 6 allow has a lasting link too, which doesn't spell out its speed. A mangled link is ignored.
+12. **A link is practice.** A linked puzzle or mystery never changes the score. Every puzzle that the page deals counts, even after a mangled link, or once its own link has been copied. A linked mystery isn't kept, and hers waits meanwhile. "Next mystery" brings hers back, even if it's like the linked one, and so does a visit without the link.
+
+### What she wins
+
+13. **Scoring.** A puzzle is recorded once, and a mystery counts at most once. Only a proved verdict adds to Proved, and to With one film if she filmed once. A mystery leaves stars and streaks untouched.
+14. **She keeps her winnings.** Nothing on the page takes away a star, or lowers the best streak, Proved or With one film. Known limits has the ways that a browser can still lose them.
+    - **If her progress is damaged,** no star that can still be read is lost. It keeps each part that makes sense by itself: each level's stars, the streak, the best streak, the finished lessons, Proved and With one film. Any other part is taken as 0, or as not finished. A best streak below the streak is raised to it, and so is a Proved below With one film. Text that isn't a JSON object keeps nothing. If a part was dropped, and not merely absent, the page says so until it's reloaded.
+    - **If the storage is full,** keeping a mystery never costs her a star, a streak or a score. It's saved apart from them, and gives up its room if they need it.
+    - **If the browser is killed,** that costs her nothing that she did two seconds before: finished lessons, stars, streaks, scores, or her mystery with its films and crosses. It's all back a moment after the page opens, which then goes to the tab and the level that it would have opened on. Her progress and her mystery come back from the same moment, so an answered one stays gone, and never counts twice.
+
+### The kept mystery
+
+15. **Her mystery is kept.** A reload, or a later visit, changes nothing in a dealt mystery that she hasn't answered, apart from a half-typed answer. It keeps its speed, its dial, her films in order, the one that camera B shows and her crosses, and it still counts. Once it's answered, it never comes back. It doesn't change which of the four tabs the page opens on.
+16. **If it can't be kept.** A kept mystery that can't be read gives way to a new one, with no notice. If the browser won't save a change, she plays on with no notice, and a reload deals a new one, so that it can't give her a film back.
+17. **The browser's tabs share it,** with its two films and its one answer. When it's answered in one, or the storage is cleared, the others get a new one. A mystery that replaces another starts with an empty field and no message. While it's the same, her typing stays.
+
+### Seeing it safely and clearly
+
+18. **No flashing.** This holds at any setting, text size or zoom up to 400%.
+    - **Snapshots** replace each other without any bright flashing. The disc's face stays as it is, and only the pattern on it moves. The face is dark, and the markings and rings that turn on it are less than a tenth of white brighter, which is too little to count as a flash. A turning drawing has a largest size, whatever the size of the text.
+    - **However she drags a slider,** at most a quarter of any 341 by 256 pixels flashes, and what she stops at is shown within about a quarter of a second. The replay's discs follow its slider at once, but turn round at most five times a second. The lab's replay and map change at most five times a second. So do its cameras and meters, where the display has more than two pixels across each of the page's, as on most phones or above 200% zoom. Only the middle of a slider's thumb is bright.
+19. **No shaking.** Changing a number in the lab moves none of its controls, the replay's included, at any width from 320 pixels, text size or zoom up to 400%. Words that change keep room for the longest that they could be, so nothing is cut off.
+20. **Narrow windows.** No screen scrolls sideways in a window 320 pixels wide, at any of Chromium's five text sizes.
+21. **Filmstrips.** In a window of 390 pixels or more, a filmstrip's frames are at least 44 pixels wide. Where five don't fit in a row, they wrap like words.
+22. **Forced colors.** In light or dark forced colors, all of the map's text has a contrast of at least 4.5 to 1, and the bars that fit are the boldest. The replay's discs keep a dark ground for their spirals.
 
 ## What's proved
 
@@ -77,7 +87,7 @@ These stop at whole numbers. Turning them into angles is only tested.
 **Puzzles**
 
 - Every puzzle keeps rule 3. Its answer matches both cameras' snapshots. Each wrong choice matches just one camera's, and differs by the other's second snapshot. (puzzle.stet, scene.stet)
-- Every dealt puzzle keeps rule 5, and no picture in it hops more than a third of a gap. It has its level's markings, rates, speeds and number of choices. No other speed up to the level's top fits both cameras. On the last level, direction alone rules out each wrong choice. (levels.stet)
+- Every dealt puzzle keeps rule 4, and no picture in it hops more than a third of a gap. It has its level's markings, rates, speeds and number of choices. No other speed up to the level's top fits both cameras. On the last level, direction alone rules out each wrong choice. (levels.stet)
 - A puzzle's link names that same puzzle. That it still will after a change to the code is only tested. (round.stet, ticket.stet)
 - A newly dealt puzzle differs from the one before it in its disc or its cameras. (game.stet)
 
@@ -90,8 +100,8 @@ These stop at whole numbers. Turning them into angles is only tested.
 
 **Mysteries**
 
-- Every mystery keeps rules 12 and 13, whether it's dealt, linked or kept. The two parts about chance are only tested. (lineup.stet, mystery.stet)
-- One film at the sure rate can prove any mystery, and an answer with no film never does. The verdict, the speeds or evidence that it names, the rival and camera B's rate are as rules 15 and 16 say. One of the replay's two cameras always tells the rival from the real speed. (verdict.stet)
+- Every mystery keeps rules 5 and 6, whether it's dealt, linked or kept. The two parts about chance are only tested. (lineup.stet, mystery.stet)
+- One film at the sure rate can prove any mystery, and an answer with no film never does. The verdict, the speeds or evidence that it names, the rival and camera B's rate are as rules 8 and 9 say. One of the replay's two cameras always tells the rival from the real speed. (verdict.stet)
 - She has at most two films, at different rates on the dial, and going back to one costs nothing. A mystery doesn't change once it's answered. (inquiry.stet)
 - Until she answers, the page isn't given the real speed, except in the link's code. It draws the lowest speed that fits her evidence. That speed, the suspects, the dial and the rates that she may film are the same whichever fitting speed is real. That the code is used only to copy the link, keep the mystery and tell it from the next is tested. (inquiry.stet)
 - A mystery is practice just when it comes from a link. Only a proved verdict that isn't practice is scored, and at most once. (app.stet, casebook.stet, inquiry.stet)
@@ -102,7 +112,7 @@ These stop at whole numbers. Turning them into angles is only tested.
 **Where the proofs stop**
 
 - Puzzles and mysteries are fair because each is checked as it's made, and the proof is that no unfair one gets past. That a deal always finds a fair one is only tested.
-- Rule 19 is checked on every deal too. But the comparison that it uses is only tested, and so is that "Next mystery" compares with the mystery that she has just played.
+- Rule 10 is checked on every deal too. But the comparison that it uses is only tested, and so is that "Next mystery" compares with the mystery that she has just played.
 - "At most once" and "at most two films" are proved for one attempt in one tab. That a reload, another tab or the page itself never gives her a second attempt is only tested. So is that her kept mystery is saved at each step, and comes back after a reload or a link.
 - That a score is really saved, and that saving changes nothing else, is only tested, since a claim can't see into Stet's storage.
 - The browser can still lose stars, proofs and films. That happens if its storage is full, cleared or damaged past reading, or if two tabs save within a few milliseconds of each other.
@@ -111,34 +121,35 @@ These stop at whole numbers. Turning them into angles is only tested.
 
 ## What's only tested
 
-- Rule 6. The tests record what 5,000 links to each level open, which takes in every scene that can be dealt, and the page itself opens a link to each level. (ticket.tests, share.tests)
+- Rule 11 for puzzles. The tests record what 5,000 links to each level open, which takes in every scene that can be dealt, and the page itself opens a link to each level. (ticket.tests, share.tests)
 - That a deal always finds a puzzle, and that the answer has no favorite place in the list. All six million links were dealt once, by hand.
-- Rule 18. All 125,414 mysteries that the rules allow are made, and their codes are read back and recorded. A sample is tried with each letter changed, dropped, added or swapped. (mystery.tests, mystery_code.tests)
+- Rule 11 for mysteries. All 125,414 mysteries that the rules allow are made, and their codes are read back and recorded. A sample is tried with each letter changed, dropped, added or swapped. (mystery.tests, mystery_code.tests)
 - That a mystery's deal ends, and favors no suspect and no place on the dial, over 80,000 deals. (mystery.tests)
-- Rule 14 on the page itself: X and Y have the same markup and pixels through the same steps. (test/secret.mjs)
+- Rule 7 on the page itself: X and Y have the same markup and pixels through the same steps. (test/secret.mjs)
 - All that's drawn or written: the screens, meters, replay, chart and explanations are read back and compared with answers worked out by hand, and every sum that the replay can write is checked. One test checks that forward is clockwise once the styles have been applied, and another wins the whole game from the drawings alone. The icons and the ordinary colors have only been looked at.
-- Rule 9, on 60 drawn mixes of sound, damaged and absent parts. (saving.tests)
-- Rules 20 to 23 on the page, and that a mystery counts once across reloads and tabs. That takes in tabs that have slept through a change, damaged notes, a full storage, and two tabs that are compared with a plain diary. (keeping.tests)
-- Rule 24, with Chromium's storage filled to its last character. (test/full_storage.mjs)
-- Rule 28, by killing Chromium (test/killed.mjs), and by putting the stored text back to drawn moments in two tabs' play. That takes in what earlier versions saved, links, a damaged backup and a full storage. (backup.tests)
-- Rule 10, by a walk through the lessons, a puzzle of each level, mysteries with each verdict and the lab. (test/narrow.mjs)
-- Rule 25, for extreme and drawn settings, at 13 widths for each size of text, and zoomed. (test/steady_lab.mjs)
-- Rule 26. test/any_drag.mjs films each part of the lab at 400% while a slider races, and test/dragged_flashing.mjs films a sweep of the replay from 100% to 400%. Page tests count the changes in each second of a drag. (lab.tests, replay.tests)
-- Rule 27, by the pixels of each screen that has a map, in Chromium's two emulated themes. (test/forced_colors.mjs)
-- Rule 11, in windows up to 2,000 pixels wide and at each size of text, and the rings' thickness. (test/legible.mjs)
+- Rule 14 for damaged progress, on 60 drawn mixes of sound, damaged and absent parts. (saving.tests)
+- Rules 15 to 17 on the page, that her mystery waits behind a link (rule 12), and that a mystery counts once across reloads and tabs. That takes in tabs that have slept through a change, damaged notes, a full storage, and two tabs that are compared with a plain diary. (keeping.tests)
+- Rule 14 for a full storage, with Chromium's storage filled to its last character. (test/full_storage.mjs)
+- Rule 14 for a kill, by killing Chromium (test/killed.mjs), and by putting the stored text back to drawn moments in two tabs' play. That takes in what earlier versions saved, links, a damaged backup and a full storage. (backup.tests)
+- Rule 20, by a walk through the lessons, a puzzle of each level, mysteries with each verdict and the lab. (test/narrow.mjs)
+- Rule 19, for extreme and drawn settings, at 13 widths for each size of text, and zoomed. (test/steady_lab.mjs)
+- Rule 18 for drags. test/any_drag.mjs films each part of the lab at 400% while a slider races, and test/dragged_flashing.mjs films a sweep of the replay from 100% to 400%. Page tests count the changes in each second of a drag. (lab.tests, replay.tests)
+- Rule 22, by the pixels of each screen that has a map, in Chromium's two emulated themes. (test/forced_colors.mjs)
+- Rule 21, in windows up to 2,000 pixels wide and at each size of text, and the rings' thickness. (test/legible.mjs)
 - The controls, and saved progress: in two tabs, with the storage full, and as earlier versions saved it.
-- Rule 4. One test checks that no frame's markup is blank, faded or covered, and another fails at any new animation, transition or filter in the project's style sheets. test/flashing.mjs and test/mystery_flashing.mjs film eleven scenes in Chromium, for a second each, and measure their pixels:
+- Rule 18 for snapshots. One test checks that no frame's markup is blank, faded or covered, and another fails at any new animation, transition or filter in the project's style sheets. test/flashing.mjs and test/mystery_flashing.mjs film eleven scenes in Chromium, for a second each, and measure their pixels:
   - A screen changes only when a snapshot comes, and nothing changes around its pattern. Nothing at all moves on a paused page.
   - A screen's average brightness swings by at most 1%, or 4% while a wrong speed's rings slip over the markings.
   - At most a quarter of any 341 by 256 pixels flashes more than three times a second, which is the area that WCAG 2.3.1 allows. test/zoomed_flashing.mjs measures that for the lab's busiest settings, from 100% to 400% zoom, and finds no pixel that flashes.
 
-  For the settings that aren't filmed, test/swing.mjs turns each kind of drawing through 11 angles at 400%, and checks that no pixel swings by a tenth of white. It leaves out the replay's one bright tag and its spiral, which take 1.5 seconds or more to come round unless they're dragged (rule 26). As a second guard at 100%, test/moving_area.mjs measures every pixel that a turning marking or ring can reach, in windows from 360 to 2,000 pixels wide and at each of Chromium's five text sizes. That stays within the quarter. Nothing has been measured above 400%, and the page hasn't had a photosensitivity audit.
+  For the settings that aren't filmed, test/swing.mjs turns each kind of drawing through 11 angles at 400%, and checks that no pixel swings by a tenth of white. It leaves out the replay's one bright tag and its spiral, which take 1.5 seconds or more to come round unless they're dragged. As a second guard at 100%, test/moving_area.mjs measures every pixel that a turning marking or ring can reach, in windows from 360 to 2,000 pixels wide and at each of Chromium's five text sizes. That stays within the quarter. Nothing has been measured above 400%, and the page hasn't had a photosensitivity audit.
 
 ## Known limits
 
-- The pictures aren't strictly needed. In every puzzle, the answer is the one choice that looks the same as each of the others to one camera or the other. So it can be worked out from the rates, the markings and the choices alone. Preventing that would take other deals, and so new levels (rule 6).
+- The pictures aren't strictly needed. In every puzzle, the answer is the one choice that looks the same as each of the others to one camera or the other. So it can be worked out from the rates, the markings and the choices alone. Preventing that would take other deals, and so new levels (rule 11).
 - She can copy a dealt puzzle's or mystery's link, learn its answer as practice, and then score it.
-- Rule 4 is kept up to 400% zoom. So that it can't flash, a turning marking has a contrast of only about 2.6 to 1 with the face. The rings can't be brighter either, so they're thick.
+- Rule 18 is kept up to 400% zoom. So that it can't flash, a turning marking has a contrast of only about 2.6 to 1 with the face. The rings can't be brighter either, so they're thick.
+- In light forced colors, the meters' icons and the real disc's arrow are pale, and unearned stars don't show.
 - A link's code is scrambled, and not encrypted. Anyone who reads mystery_code.stet can work out the speed. The kept mystery is saved under that code.
 - A browser has no lock on its storage. So a mystery could count twice if two tabs prove it within a few milliseconds of each other, or if a tab sleeps through its answer and wakes to find the kept mystery damaged.
 - A tab that's still running the page from before Detective drops Proved and With one film when it saves.

@@ -1,5 +1,5 @@
 #!/usr/bin/env node
-// Rule 4, whichever slider she drags and whatever is in sight. Each part of the lab that a slider
+// Rule 18, whichever slider she drags and whatever is in sight. Each part of the lab that a slider
 // can change is filmed as large as it gets, with settings that change it the most.
 import { withBrowser } from "./support/browser.mjs"
 import { checkDrag, scrollTo, sliderAt, sliders, toAndFro } from "./support/dragging.mjs"

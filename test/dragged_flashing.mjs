@@ -1,5 +1,5 @@
 #!/usr/bin/env node
-// Rule 4 while a slider is dragged, in the ways that players have tried.
+// Rule 18 while a slider is dragged, in the ways that players have tried.
 import { withBrowser } from "./support/browser.mjs"
 import { checkDrag, scrollTo, sliderAt, sliders, toAndFro } from "./support/dragging.mjs"
 import { inOrder, lab } from "./support/film.mjs"

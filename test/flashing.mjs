@@ -1,5 +1,5 @@
 #!/usr/bin/env node
-// Rule 4, as Chromium paints it: snapshots replace each other without any bright flashing. The
+// Rule 18, as Chromium paints it: snapshots replace each other without any bright flashing. The
 // page repeats each second, so this films one second of each scene, and measures its pixels.
 import { withBrowser } from "./support/browser.mjs"
 import { lab } from "./support/film.mjs"

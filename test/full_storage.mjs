@@ -1,5 +1,5 @@
 #!/usr/bin/env node
-// Rule 24, at Chromium's real limit. A page test's storage is either full or not, so it can't have
+// Rule 14 for a full storage, at Chromium's real limit. A page test's storage is either full or not, so it can't have
 // room for her progress or for the kept mystery, but not for both.
 import { withBrowser } from "./support/browser.mjs"
 import { accuse, inOrder, solve } from "./support/film.mjs"

@@ -1,5 +1,5 @@
 #!/usr/bin/env node
-// Rule 4, whatever the speeds and rates. flashing.mjs films a few settings, and measures what does
+// Rule 18, whatever the speeds and rates. flashing.mjs films a few settings, and measures what does
 // flash. This measures all that could: every pixel that a turning marking or ring can reach.
 import { textSizes, withBrowser } from "./support/browser.mjs"
 import { accuse, busiestMystery } from "./support/film.mjs"

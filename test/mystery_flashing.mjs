@@ -1,5 +1,5 @@
 #!/usr/bin/env node
-// Rule 4 and Pause in Detective, measured as in flashing.mjs.
+// Rule 18 and Pause in Detective, measured as in flashing.mjs.
 import { withBrowser } from "./support/browser.mjs"
 import { accuse, busiestMystery, inOrder, mysteryX } from "./support/film.mjs"
 import { check, phone } from "./support/steadiness.mjs"

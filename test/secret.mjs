@@ -1,5 +1,5 @@
 #!/usr/bin/env node
-// Rule 14. X and Y differ only in their speeds, and both fit films at 12 and 8. So at every step,
+// Rule 7. X and Y differ only in their speeds, and both fit films at 12 and 8. So at every step,
 // and in every frame, the two pages have to have the same markup and the same pixels.
 import { withBrowser } from "./support/browser.mjs"
 import { accuse, inOrder, mysteryX, mysteryY } from "./support/film.mjs"

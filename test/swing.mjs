@@ -1,5 +1,5 @@
 #!/usr/bin/env node
-// Rule 4, whatever the zoom, the speeds and the rates. A flash takes a swing of a tenth of white, so
+// Rule 18, whatever the zoom, the speeds and the rates. A flash takes a swing of a tenth of white, so
 // a drawing in which no pixel swings that far between any two angles can't flash, however large it
 // is or fast it turns. This turns each drawing by hand, zoomed until its thinnest lines are solid.
 import { withBrowser } from "./support/browser.mjs"

@@ -1,4 +1,4 @@
-// Films one second of a scene, and measures its pixels against rule 4.
+// Films one second of a scene, and measures its pixels against rule 18.
 import { film, findScreens, pixelsOf } from "./film.mjs"
 import { densestShare, flashingPixels, mostFlashing } from "./light.mjs"
 
