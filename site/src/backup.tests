@@ -1,8 +1,8 @@
 import random
 import test_tabs { BrowserTab, css, open_blank_tab, open_tab, wait }
 import ./helpers {
-  a_wrong_choice, accuse, come_back, deduce, investigate, mystery_y, pick, rates_by_use, suspects,
-  tally,
+  a_wrong_choice, accuse, code_of_x, come_back, deduce, films, has_notice, investigate, link_code,
+  mystery_y, pick, rates_by_use, scored, suspects, tally, x_filmed_once,
 }
 
 with test_tabs
@@ -34,11 +34,10 @@ fn survey(tab: BrowserTab) -> List<Text> {
   tab.click("Puzzles")
   found += tally(tab) + tab.texts(css(".title"))
   tab.click("Detective")
-  tab.click("Copy link")
   found
     + tab.texts(css(".side"))
     + tab.texts(css(".crossed b, .pad.camera-b [aria-pressed='true']"))
-    + [(tab.copied() else "").cut('=').1 else panic("the link has no code")]
+    + [link_code(tab)]
 }
 
 type Step = lessons | star | miss | film | cross | answer
@@ -78,40 +77,28 @@ test "whatever two tabs did, and whenever the disk was written, a kill costs her
   }
 }
 
-const scored = `{"has_learned":true,"stars":{"single":3},"streak":2,"best_streak":4,"proved":2,"with_one_film":1}`
-const x_filmed = `{"code":"pnrhjhcw","films":[8],"watched":8,"crossed_out":[]}`
-
 // A page from before there were backups saved these.
-fn open_with_old_saves() -> (BrowserTab, Texts) {
-  tab = open_blank_tab()
-  tab.store(:local, "progress", scored)
-  tab.store(:local, "mystery", x_filmed)
-  on_disk = stored_texts(tab)
-  tab.visit("/")
-  (tab, on_disk)
-}
+const old_saves: Texts = [("progress", scored), ("mystery", x_filmed_once)]
+
+fn open_with_old_saves() -> BrowserTab { come_back(scored, notes: x_filmed_once) }
 
 fn prove_x(tab: BrowserTab) {
   for step in ["Detective", "Film at 14"] { tab.click(step) }
   accuse(tab, "34")
 }
 
-fn has_notice(tab: BrowserTab) -> Bool {
-  tab.texts(css("[role='alert']")).any(text => not text.is_blank())
-}
-
 test "what an older page saved carries over, and a kill doesn't bring its mystery back" {
-  (tab, on_disk) = open_with_old_saves()
+  tab = open_with_old_saves()
   expect tab.is_visible("Twins") and tally(tab) == ["3 of 18", "2", "4"] and not has_notice(tab)
   tab.click("Detective")
-  expect tab.texts(css(".clues .camera-b")) == ["Film at 8: 0 markings a second"]
+  expect films(tab) == ["Film at 8: 0 markings a second"]
   expect tab.has_text(css(".side"), "1 film left.")
   prove_x(tab)
   expect tally(tab) == ["3", "1"]
 
-  kill([tab], on_disk)
+  kill([tab], old_saves)
   later = visit()
-  expect survey(later).last() != "pnrhjhcw" and tally(later) == ["3", "1"] and not has_notice(later)
+  expect survey(later).last() != code_of_x and tally(later) == ["3", "1"] and not has_notice(later)
 }
 
 test "after a kill, the page opens on the level that she had reached" {
@@ -123,20 +110,20 @@ test "after a kill, the page opens on the level that she had reached" {
 }
 
 test "after a kill, a link still opens what it names, and her own mystery waits" {
-  (tab, on_disk) = open_with_old_saves()
+  tab = open_with_old_saves()
   for step in ["Detective", "Film at 12"] { tab.click(step) }
-  kill([tab], on_disk)
+  kill([tab], old_saves)
   link = each("/?puzzle=4-77", mystery_y)
   later = open_tab(link)
   later.click("Copy link")
   expect (later.copied() else "").ends_with(link) and later.has_text(css(".side"), "Practice")
   later.visit("/")
   later.click("Detective")
-  expect later.count(css(".clues .camera-b")) == 2
+  expect films(later).size == 2
 }
 
 test "a backup never undoes what an older page has saved since" {
-  (tab, _) = open_with_old_saves()
+  tab = open_with_old_saves()
   prove_x(tab)
   tab.close()
   later = come_back(scored.replace(`"single":3`, `"single":3,"twins":2`))
@@ -144,7 +131,7 @@ test "a backup never undoes what an older page has saved since" {
 }
 
 test "a damaged backup or count costs her nothing, and the next kill doesn't either" {
-  (tab, on_disk) = open_with_old_saves()
+  tab = open_with_old_saves()
   if each(true, false) {
     tab.store_file("backup", each("", "[", "\{}", `{"count":-1}`).bytes)
   } else {
@@ -155,19 +142,19 @@ test "a damaged backup or count costs her nothing, and the next kill doesn't eit
   expect tally(tab) == ["3 of 18", "2", "4"] and not has_notice(tab)
   prove_x(tab)
   tab.click("Next mystery")
-  kill([tab], on_disk)
+  kill([tab], old_saves)
   later = visit()
   later.click("Detective")
   expect tally(later) == ["3", "1"]
 }
 
 test "a mystery that she answered stays gone, even if there's no room to put the next one back" {
-  (tab, on_disk) = open_with_old_saves()
+  tab = open_with_old_saves()
   prove_x(tab)
   tab.click("Next mystery")
-  kill([tab], on_disk)
+  kill([tab], old_saves)
   later = open_blank_tab()
   later.set_storage_full(true)
   later.visit("/")
-  expect survey(later).last() != "pnrhjhcw"
+  expect survey(later).last() != code_of_x
 }

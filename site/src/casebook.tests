@@ -1,20 +1,18 @@
 import random
 import test_tabs { BrowserTab, css, open_tab }
 import ./helpers {
-  accuse, come_back, investigate, mystery_x, prove_with, rates_by_use, suspects, tally,
+  accuse, come_back, damage_notice, investigate, mystery_x, prove_with, rates_by_use, suspects,
+  tally, verdict_word,
 }
 
 with test_tabs
 
-const notice = "Some saved progress couldn't be read."
 const older = `{"has_learned":true,"stars":{"single":3},"streak":2,"best_streak":4}`
 
 fn tally_of(tab: BrowserTab, mode: Str) -> List<Text> {
   tab.click(mode)
   tally(tab)
 }
-
-fn verdict_word(tab: BrowserTab) -> Text { tab.texts(css(".verdict b"))[0].cut(':').0 }
 
 // Guesses with no film until the verdict is this one.
 fn guess_until(tab: BrowserTab, word: Str) {
@@ -28,7 +26,7 @@ fn guess_until(tab: BrowserTab, word: Str) {
 test "only a dealt mystery that's proved counts, and stars and streaks are untouched" {
   set_time_limit(120s)
   tab = come_back(older)
-  expect tally_of(tab, "Detective") == ["0", "0"] and not tab.is_visible(notice)
+  expect tally_of(tab, "Detective") == ["0", "0"] and not tab.is_visible(damage_notice)
   expect tab.texts(css(".tally span")) == ["Proved 0", "With one film 0"]
   prove_with(tab, 1)
   expect tally(tab) == ["1", "1"]
@@ -43,12 +41,12 @@ test "only a dealt mystery that's proved counts, and stars and streaks are untou
 
   tab.reload()
   expect tally_of(tab, "Detective") == ["2", "1"]
-  expect tally_of(tab, "Puzzles") == ["3 of 18", "2", "4"] and not tab.is_visible(notice)
+  expect tally_of(tab, "Puzzles") == ["3 of 18", "2", "4"] and not tab.is_visible(damage_notice)
 
   saved = tab.stored(:local, "progress") else ""
   tab.store(:local, "progress", saved.replace(`"proved":2`, `"proved":"x"`))
   tab.reload()
-  expect tally_of(tab, "Detective") == ["1", "1"] and tab.is_visible(notice)
+  expect tally_of(tab, "Detective") == ["1", "1"] and tab.is_visible(damage_notice)
   expect tally_of(tab, "Puzzles") == ["3 of 18", "2", "4"]
 }
 
@@ -57,7 +55,7 @@ test "a tab that hasn't heard of another's proofs adds to them, and reports dama
   tab.click("Detective")
   tab.store(:local, "progress", `{"proved":5,"with_one_film":3,"streak":"x"}`, is_heard: false)
   prove_with(tab, 1)
-  expect tally(tab) == ["6", "4"] and tab.is_visible(notice)
+  expect tally(tab) == ["6", "4"] and tab.is_visible(damage_notice)
 }
 
 type Move =
@@ -82,18 +80,18 @@ test "the score agrees with a plain count, whatever two tabs do" {
     match move {
       :prove_in_one | :prove_in_two | :risk_it => {
         rates = rates_by_use(tab)
-        films = if move == :risk_it {
+        filmed = if move == :risk_it {
           rates[1..2]
         } else {
           rates[..if move == :prove_in_one { 1 } else { 2 }]
         }
 
-        left = investigate(tab, films)
+        left = investigate(tab, filmed)
         accuse(tab, "{left[0]}")
         expect (verdict_word(tab) == "Proved") == (left.size == 1)
         if left.size == 1 and not is_linked[at] {
           proved += 1
-          if films.size == 1 { with_one_film += 1 }
+          if filmed.size == 1 { with_one_film += 1 }
         }
 
         for step in ["Lab", "Detective", "Next mystery"] { tab.click(step) }

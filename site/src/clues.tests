@@ -1,5 +1,7 @@
 import test_tabs { BrowserTab, css, open_tab }
-import ./helpers { degrees, meters, mystery_x, mystery_y, open_filmed, suspects }
+import ./helpers {
+  crosses, degrees, dial, meters, mystery_x, mystery_y, open_detective, open_filmed, suspects,
+}
 
 with test_tabs
 
@@ -13,7 +15,7 @@ test "a mystery opens with camera A, the suspects and the dial, and camera B off
   expect meters(tab) == ["+1 marking a second", "Choose a rate"] and clues(tab) == [clue_a]
   expect suspects(tab) == [7, 16, 25, 34, 43, 52]
   expect tab.texts(css(".suspect small"))[..2] == ["× 4 = 28", "× 4 = 64"]
-  expect tab.texts(css(".pad.camera-b button")) == ["8", "10", "12", "14", "16"]
+  expect dial(tab) == ["8", "10", "12", "14", "16"]
   expect tab.count(css(".camera-a .pattern")) == 6 and tab.count(css(".camera-b .pattern")) == 0
   expect tab.is_visible("? turns a second")
 }
@@ -41,12 +43,11 @@ test "both ways is a reading like any other" {
 test "a suspect can be crossed out and brought back, and stays listed" {
   tab = open_tab(mystery_x)
   for speed in [7, 25, 43, 25] { tab.click("Cross out {speed}") }
-  expect tab.texts(css(".crossed b")) == ["7", "43"] and suspects(tab).size == 6
+  expect crosses(tab) == ["7", "43"] and suspects(tab).size == 6
 }
 
 test "a mystery outlasts visits to the other tabs" {
-  tab = open_tab("/")
-  tab.click("Detective")
+  tab = open_detective()
   tab.click(css(".pad.camera-b button:nth-of-type(2)"))
   tab.click(css(".suspect:nth-of-type(3)"))
   before = tab.screen()

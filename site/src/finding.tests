@@ -1,11 +1,10 @@
 import test_tabs { BrowserTab, css }
-import ./helpers { accuse, degrees, meters, mystery_x, mystery_y, open_filmed, suspects }
+import ./helpers {
+  accuse, answer_field, degrees, meters, mystery_practice, mystery_x, mystery_y, open_filmed,
+  refusal, suspects,
+}
 
 with test_tabs
-
-const refusal = "Give a whole number from 7 to 60."
-
-fn verdict_of(tab: BrowserTab) -> List<Text> { tab.texts(css(".verdict")) }
 
 // The replay's two speeds, and camera B's rate.
 fn replayed(tab: BrowserTab) -> List<Text> {
@@ -23,11 +22,13 @@ test "a refused answer costs nothing, and the sure rate proves X" {
   expect meters(tab)[1] == "−4 markings a second" and not tab.is_visible(refusal)
   for typed in ["", "6", "61", "3.5", "abc"] {
     accuse(tab, typed)
-    expect tab.is_visible(refusal) and verdict_of(tab) == [] and tab.is_enabled("Film at 8")
+    expect tab.is_visible(refusal)
+      and tab.count(css(".verdict")) == 0
+      and tab.is_enabled("Film at 8")
   }
 
   accuse(tab, "34")
-  expect verdict_of(tab) == ["Proved: it's 34. No other suspect fits your evidence."]
+  expect tab.texts(css(".verdict")) == ["Proved: it's 34. No other suspect fits your evidence."]
   expect tab.texts(css(".sure"))
     == ["The sure rate is 14: every suspect looks different at it. Camera B shows your film at 14."]
   expect replayed(tab) == ["Real speed 34", "If it were 7", "14"]
@@ -41,7 +42,8 @@ test "a rate that isn't sure can prove it, and so can two films together" {
   expect meters(tab)[1]
     == if speed == 34 { "half a gap each snapshot" } else { "−2 markings a second" }
   accuse(tab, "{speed}")
-  expect verdict_of(tab) == ["Proved: it's {speed}. No other suspect fits your evidence."]
+  expect tab.texts(css(".verdict"))
+    == ["Proved: it's {speed}. No other suspect fits your evidence."]
   expect replayed(tab) == ["Real speed {speed}", "If it were 7", "{rate_b}"]
   expect tab.has_text(css(".sure"), "The sure rate is 14:")
   expect tab.has_text(css(".sure"), "Camera B shows your film at {rate_b}.")
@@ -52,7 +54,7 @@ test "a lucky answer names the others that fit" {
     each<(List<Int>, Text, Int)>(([8], "16 and 52 fit", 16), ([], "7, 16, 25, 43 and 52 fit", 7))
 
   tab = answered(mystery_x, rates, 34)
-  expect verdict_of(tab) == ["Lucky: it's 34. But {others} your evidence too."]
+  expect tab.texts(css(".verdict")) == ["Lucky: it's 34. But {others} your evidence too."]
   expect replayed(tab) == ["Real speed 34", "If it were {rival}", "14"]
   expect tab.has_text(css(".sure"), "You didn't film at 14, but camera B now shows it.")
 }
@@ -71,7 +73,7 @@ test "a wrong answer gets the first evidence against it" {
   )
 
   tab = answered(mystery_x, [12, 8], guess)
-  expect verdict_of(tab) == ["Wrong: it was 34. {against} your {guess}."]
+  expect tab.texts(css(".verdict")) == ["Wrong: it was 34. {against} your {guess}."]
   expect replayed(tab) == ["Real speed 34", "If it were {guess}", "{rate_b}"]
   expect tab.has_text(css(".sure"), "You didn't film at 14") == (rate_b == 14)
 }
@@ -124,14 +126,13 @@ test "Next mystery starts afresh with another, and the link is forgotten" {
   tab.reload()
   expect suspects(tab) == [7, 16, 25, 34, 43, 52] and tab.count(css(".clues li")) == 1
   tab.click("Cross out 7")
-  tab.type("The real speed, in turns a second", "34")
+  tab.type(answer_field, "34")
   tab.press("enter")
   expect tab.address() == "/" and tab.is_focused(css(".side"))
   tab.click("Next mystery")
   expect tab.count(css(".verdict, .rings, .crossed, .replay, .camera-b .pattern")) == 0
-  expect tab.value("The real speed, in turns a second") == ""
-    and tab.has_text(css(".side"), "2 films")
-  expect not tab.is_visible("Practice: a linked mystery doesn't count")
+  expect tab.value(answer_field) == "" and tab.has_text(css(".side"), "2 films")
+  expect not tab.is_visible(mystery_practice)
   tab.click("Copy link")
   expect not (tab.copied() else mystery_x).ends_with(mystery_x)
 }

@@ -1,6 +1,6 @@
 import random
 
-// The ticket's rules in bare numbers, which share no code with the page.
+// Rules 5 and 6 of README.md in bare numbers, which share no code with the page.
 fn model_suspects(disc: Disc, rate_a: Int) -> List<Int> {
   List
     .filled_by(54, index => Int(index) + 7)
@@ -47,7 +47,7 @@ pub fn all_with(markings: Markings) -> List<Mystery> {
   found
 }
 
-// The ticket's X has the speed 34, and Y has 52.
+// README.md's X has the speed 34, and Y has 52.
 pub fn example(speed: Speed) -> Mystery {
   Mystery.of(Disc { markings: 4, speed }, 9, [8, 10, 12, 14, 16]) else panic("it's a suspect")
 }

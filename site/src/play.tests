@@ -1,5 +1,7 @@
 import test_tabs { css, open_tab }
-import ./helpers { a_wrong_choice, deduce, fitting, meters, offered, open_level, pick }
+import ./helpers {
+  a_wrong_choice, crosses, deduce, fitting, meters, offered, open_level, pick, tally,
+}
 
 with test_tabs
 
@@ -83,10 +85,10 @@ test "a linked round keeps its hint and its crosses through every press but a de
     tab.click(step)
   }
 
-  expect tab.texts(css(".crossed b")) == ["10"]
+  expect crosses(tab) == ["10"]
   expect tab.texts(css(".fitting")) == ["Camera A fits 4, 10, 16, 22, 28, 34"]
   pick(tab, 34)
-  expect tab.texts(css(".tally b")) == ["0 of 18", "0", "0"]
+  expect tally(tab) == ["0 of 18", "0", "0"]
 }
 
 test "a puzzle outlasts a visit to the lab, and a press of its own level" {

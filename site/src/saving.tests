@@ -1,10 +1,8 @@
 import random { Rng }
 import test_tabs { css, open_tab }
-import ./helpers { come_back, deduce, pick, stars_shown, tally }
+import ./helpers { come_back, damage_notice, deduce, pick, stars_shown, tally }
 
 with test_tabs
-
-const notice = "Some saved progress couldn't be read."
 
 test "one damaged number loses no other, now or at her next answer" {
   tab = come_back(
@@ -12,34 +10,34 @@ test "one damaged number loses no other, now or at her next answer" {
   )
 
   expect tab.texts(css(".title")) == ["Twins"] and tally(tab) == ["5 of 18", "4", "7"]
-  expect tab.is_visible(notice)
+  expect tab.is_visible(damage_notice)
   pick(tab, deduce(tab))
   tab.reload()
-  expect tally(tab) == ["6 of 18", "5", "7"] and not tab.is_visible(notice)
+  expect tally(tab) == ["6 of 18", "5", "7"] and not tab.is_visible(damage_notice)
 }
 
 test "a damaged best streak is raised to the streak" {
   tab = come_back(`{"stars":{"single":2},"streak":5,"best_streak":"x"}`)
-  expect tally(tab) == ["2 of 18", "5", "5"] and tab.is_visible(notice)
+  expect tally(tab) == ["2 of 18", "5", "5"] and tab.is_visible(damage_notice)
 }
 
 test "text that can't be read keeps nothing, and she's told" {
   tab = come_back(each("[", "", "[]", "7", "null", `{"stars":{"single":3},"stre`))
-  expect tab.is_visible(notice) and tab.texts(css(".title")) == ["Make it stand still"]
+  expect tab.is_visible(damage_notice) and tab.texts(css(".title")) == ["Make it stand still"]
   tab.click("Puzzles")
   expect tally(tab) == ["0 of 18", "0", "0"]
 }
 
 test "a new player gets no notice" {
   tab = open_tab("/")
-  expect not tab.is_visible(notice) and tab.texts(css(".title")) == ["Make it stand still"]
+  expect not tab.is_visible(damage_notice) and tab.texts(css(".title")) == ["Make it stand still"]
 }
 
 test "damage that comes while the page is open is reported, even if it's only met by a save" {
   tab = come_back(`{"stars":{"single":1}}`)
   is_heard = each(true, false)
   tab.store(:local, "progress", `{"stars":{"single":1,"twins":9}}`, is_heard: is_heard)
-  expect tab.is_visible(notice) == is_heard
+  expect tab.is_visible(damage_notice) == is_heard
   if each(true, false) {
     pick(tab, deduce(tab))
     expect tally(tab) == ["2 of 18", "1", "1"]
@@ -48,7 +46,7 @@ test "damage that comes while the page is open is reported, even if it's only me
     expect tally(tab) == ["1 of 18", "0", "0"]
   }
 
-  expect tab.is_visible(notice)
+  expect tab.is_visible(damage_notice)
 }
 
 test "odd text that can still be read loses no star, and needs no notice" {
@@ -62,7 +60,7 @@ test "odd text that can still be read loses no star, and needs no notice" {
     )
   )
 
-  expect stars_shown(tab) == [2, 1, 0, 0, 0, 0] and not tab.is_visible(notice)
+  expect stars_shown(tab) == [2, 1, 0, 0, 0, 0] and not tab.is_visible(damage_notice)
 }
 
 test "a newer version's level keeps its stars through a rescue" {
@@ -127,7 +125,7 @@ test "whichever parts are damaged or absent, all the others are shown, and saved
   expect tab.is_visible("Make it stand still") == (not has_learned and stars.sum() == 0)
   tab.click("Puzzles")
   expect stars_shown(tab) == stars and tally(tab)[1..] == ["{streak}", "{best}"]
-  expect tab.is_visible(notice) == whole.is_damaged
+  expect tab.is_visible(damage_notice) == whole.is_damaged
 
   tab.click("Level 1")
   pick(tab, deduce(tab))
@@ -136,7 +134,7 @@ test "whichever parts are damaged or absent, all the others are shown, and saved
   expect stars_shown(tab) == stars
     and tally(tab)[1..] == ["{streak + 1}", "{max(best, streak + 1)}"]
   expect (tab.stored(:local, "progress") else "").contains(`"has_learned":` + "{has_learned}")
-  expect not tab.is_visible(notice)
+  expect not tab.is_visible(damage_notice)
   tab.click("Detective")
   expect tally(tab) == ["{proved}", "{with_one_film}"]
 }

@@ -1,6 +1,8 @@
 import random
 import test_tabs { BrowserTab, css, open_tab, wait }
-import ./helpers { a_wrong_choice, come_back, deduce, open_level, pick, stars_shown, tally }
+import ./helpers {
+  a_wrong_choice, come_back, deduce, open_level, pick, puzzle_practice, stars_shown, tally,
+}
 
 with test_tabs
 
@@ -97,7 +99,7 @@ test "the score agrees with a plain count, whatever two tabs do" {
 
     expect stars_shown(tabs[at]) == stars
     expect tally(tabs[at]) == ["{stars.sum()} of 18", "{streak}", "{best}"]
-    expect tabs[at].is_visible("Practice: a linked puzzle doesn't count") == seats[at].is_linked
+    expect tabs[at].is_visible(puzzle_practice) == seats[at].is_linked
   }
 }
 

@@ -1,6 +1,7 @@
 import test_tabs { css, open_tab }
 import ./helpers {
-  come_back, deduce, meters, mystery_x, offered, open_level, pick, suspects, tally,
+  come_back, deduce, meters, mystery_practice, mystery_x, offered, open_detective, open_level, pick,
+  puzzle_practice, suspects, tally,
 }
 
 with test_tabs
@@ -58,17 +59,15 @@ test "a mangled link opens the page as usual" {
   expect tab.texts(css(".title")) == ["Make it stand still"]
 }
 
-const practice = "Practice: a linked puzzle doesn't count"
-
 test "one link wins nothing, however often it's opened" {
   tab = open_tab("/?puzzle=4-77")
   tab.click("Take a hint")
   tab.reload()
   for _ in 0..3 {
-    was_told = tab.is_visible(practice)
+    was_told = tab.is_visible(puzzle_practice)
     pick(tab, 35)
     expect tally(tab) == ["0 of 18", "0", "0"] and tab.count(css(".milestone")) == 0
-    expect was_told and tab.is_visible(practice) and tab.is_visible("Yes, it's 35.")
+    expect was_told and tab.is_visible(puzzle_practice) and tab.is_visible("Yes, it's 35.")
     tab.visit("/?puzzle=4-77")
   }
 }
@@ -77,12 +76,12 @@ test "a miss on a link costs nothing, and the next puzzle counts, even once its 
   saved = `{"stars":{"single":3,"twins":3,"crowd":1},"streak":4,"best_streak":7}`
   tab = come_back(saved, address: "/?puzzle=4-77")
   pick(tab, 22)
-  expect tally(tab) == ["7 of 18", "4", "7"] and tab.is_visible(practice)
+  expect tally(tab) == ["7 of 18", "4", "7"] and tab.is_visible(puzzle_practice)
   tab.click("Next puzzle")
   tab.click("Copy link")
-  expect tab.is_visible("Crowded rim") and not tab.is_visible(practice)
+  expect tab.is_visible("Crowded rim") and not tab.is_visible(puzzle_practice)
   pick(tab, deduce(tab))
-  expect tally(tab) == ["8 of 18", "5", "7"] and not tab.is_visible(practice)
+  expect tally(tab) == ["8 of 18", "5", "7"] and not tab.is_visible(puzzle_practice)
 }
 
 test "a hint promises a star only where there's one to win" {
@@ -99,11 +98,8 @@ test "a hint promises a star only where there's one to win" {
     == ["The map shows what camera A allows. The rest is up to camera B. {terms}"]
 }
 
-const mystery_practice = "Practice: a linked mystery doesn't count"
-
 test "a friend who follows a mystery's link gets it as practice, with nothing filmed" {
-  tab = open_tab("/")
-  tab.click("Detective")
+  tab = open_detective()
   opening = (suspects(tab), meters(tab), tab.texts(css(".pad button")))
   tab.click(css(".pad.camera-b button:nth-of-type(1)"))
   tab.click("Copy link")

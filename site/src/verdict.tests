@@ -20,7 +20,7 @@ test outcome {
   34, [14], 41    => (:wrong(Evidence.camera_a), 41, 14)
 }
 
-// The ticket's words, in bare numbers.
+// Rules 8 and 9 of README.md, in bare numbers.
 fn model(hidden: Mystery, films: [Rate], guess: Int) -> (Verdict, Int, Int) {
   (markings, real, rate_a) = (hidden.lineup.markings, hidden.speed, hidden.lineup.rate_a)
   var suspects = List<Speed>(), fitting = List<Speed>()
