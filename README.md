@@ -128,7 +128,7 @@ These stop at whole numbers. Turning them into angles is only tested.
 - Rule 7 on the page itself: X and Y have the same markup and pixels through the same steps. (test/secret.mjs)
 - All that's drawn or written: the screens, meters, replay, chart and explanations are read back and compared with answers worked out by hand, and every sum that the replay can write is checked. One test checks that forward is clockwise once the styles have been applied, and another wins the whole game from the drawings alone. The icons and the ordinary colors have only been looked at.
 - Rule 14 for damaged progress, on 60 drawn mixes of sound, damaged and absent parts. (saving.tests)
-- Rules 15 to 17 on the page, that her mystery waits behind a link (rule 12), and that a mystery counts once across reloads and tabs. That takes in tabs that have slept through a change, damaged notes, a full storage, and two tabs that are compared with a plain diary. (keeping.tests)
+- Rules 15 to 17 on the page, that her mystery waits behind a link (rule 12), and that a mystery counts once across reloads and tabs. That takes in tabs that have slept through a change, damaged notes, a full storage, and two tabs that are compared with a plain diary. (keeping.tests, full_storage.tests, two_tabs.tests, finding.tests)
 - Rule 14 for a full storage, with Chromium's storage filled to its last character. (test/full_storage.mjs)
 - Rule 14 for a kill, by killing Chromium (test/killed.mjs), and by putting the stored text back to drawn moments in two tabs' play. That takes in what earlier versions saved, links, a damaged backup and a full storage. (backup.tests)
 - Rule 20, by a walk through the lessons, a puzzle of each level, mysteries with each verdict and the lab. (test/narrow.mjs)

@@ -62,7 +62,7 @@ claim before saving.record_proof(credit) {
 }
 
 // Other tabs may have the same mystery. So only one function answers it, and it's scored only after
-// the browser has been told. That this takes it from the others is only tested (keeping.tests).
+// the browser has been told. That this takes it from the others is only tested (two_tabs.tests).
 claim never uses casebook.end_inquiry except [casebook.answer]
 
 claim before saving.record_proof(_) {

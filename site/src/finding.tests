@@ -1,7 +1,8 @@
 import test_tabs { BrowserTab, css }
 import ./helpers {
-  accuse, answer_field, degrees, meters, mystery_practice, mystery_x, mystery_y, open_filmed,
-  refusal, suspects,
+  accuse, answer_field, code_of_x, code_of_y, degrees, is_fresh, link_code, meters,
+  mystery_practice, mystery_x, mystery_y, open_detective, open_filmed, open_kept, refusal, suspects,
+  tally, x_filmed_twice,
 }
 
 with test_tabs
@@ -135,4 +136,34 @@ test "Next mystery starts afresh with another, and the link is forgotten" {
   expect not tab.is_visible(mystery_practice)
   tab.click("Copy link")
   expect not (tab.copied() else mystery_x).ends_with(mystery_x)
+}
+
+test "an answer that was refused isn't left on the mystery that another tab brings" {
+  (one, other) = (open_kept(code_of_x), open_detective())
+  accuse(one, "99")
+  other.click("Film at 14")
+  expect one.value(answer_field) == "99" and one.is_visible(refusal)
+  accuse(other, "34")
+  expect is_fresh(one) and link_code(one) != code_of_x
+  expect one.value(answer_field) == "" and not one.is_visible(refusal)
+  expect tally(one) == ["1", "1"] and tally(other) == ["1", "1"]
+}
+
+test "her typing and its message last just as long as their mystery, however she hears of a change" {
+  set_time_limit(120s)
+  tab = open_kept(code_of_x)
+  accuse(tab, "99")
+  tab.type(answer_field, "3")
+  notes = each<Text?>(x_filmed_twice, "[", x_filmed_twice.replace(code_of_x, code_of_y), none)
+  (before, after) =
+    each<(List<Str>, List<Str>)>(([], []), (["Lab"], ["Detective"]), ([], ["Film at 8"]))
+  for step in before { tab.click(step) }
+  tab.store(:local, "mystery", notes, is_heard: after != ["Film at 8"])
+  for step in after { tab.click(step) }
+
+  is_same = notes == x_filmed_twice or notes == "["
+  expect (link_code(tab) == code_of_x) == is_same
+  expect tab.value(answer_field) == if is_same { "3" } else { "" }
+  expect tab.is_visible(refusal) == is_same
+    and tab.attribute(answer_field, "aria-invalid") == "{is_same}"
 }
