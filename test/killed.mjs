@@ -5,10 +5,10 @@
 import { setTimeout as sleep } from "node:timers/promises"
 import { isDeepStrictEqual } from "node:util"
 import { withBrowser } from "./support/browser.mjs"
-import { accuse, inOrder, solve } from "./support/film.mjs"
+import { accuse, inOrder, miss, solve } from "./support/film.mjs"
 import { report } from "./support/report.mjs"
 
-const x = JSON.stringify({ code: "pnrhjhcw", films: [], crossed_out: [] })
+const withX = { mystery: JSON.stringify({ code: "pnrhjhcw", films: [], crossed_out: [] }) }
 const wait = (seconds) => () => sleep(1000 * seconds)
 const fresh = { isX: false, films: [], crosses: [], left: "2 films left.", notices: [] }
 
@@ -29,6 +29,12 @@ const scenes = [
     name: "a proof",
     steps: ["Detective", "Cross out 7", wait(8), "Film at 14", accuse("34"), wait(20)],
     after: { ...fresh, opensOn: "Learn", tally: ["0 of 18", "0", "0", "1", "1"] },
+  },
+  {
+    name: "the end of a streak",
+    saved: { progress: `{"has_learned":true,"stars":{"single":1},"streak":5,"best_streak":5}` },
+    steps: [wait(8), miss, wait(2)],
+    after: { ...fresh, opensOn: "Puzzles", tally: ["1 of 18", "0", "5", "0", "0"] },
   },
 ]
 
@@ -52,9 +58,9 @@ async function look(tab) {
 }
 
 // The browser may bring back more than one tab at once.
-const check = ({ name, steps, after }) => withBrowser(process.env.SITE, async (open, crash) => {
+const check = ({ name, saved = withX, steps, after }) => withBrowser(process.env.SITE, async (open, crash) => {
   const visit = (prepare) => open("/", [1280, 900], { isLasting: true, prepare })
-  await inOrder(...steps)(await visit([(x) => localStorage.setItem("mystery", x), x]))
+  await inOrder(...steps)(await visit([(saved) => Object.assign(localStorage, saved), saved]))
   await crash()
   const tabs = await Promise.all([visit(), visit()])
   await sleep(2000)

@@ -109,6 +109,17 @@ test "after a kill, the page opens on the level that she had reached" {
   expect later.texts(css(".title")) == ["Twins"] and tally(later) == ["4 of 18", "4", "4"]
 }
 
+test "a kill doesn't give her back a streak that a wrong answer ended" {
+  saved = `{"has_learned":true,"stars":{"single":1},"streak":5,"best_streak":5}`
+  tab = come_back(saved)
+  tab.click("Pause")
+  wait(8s)
+  pick(tab, a_wrong_choice(tab))
+  wait(2s)
+  kill([tab], [("progress", saved)])
+  expect tally(visit()) == ["1 of 18", "0", "5"]
+}
+
 test "after a kill, a link still opens what it names, and her own mystery waits" {
   tab = open_with_old_saves()
   for step in ["Detective", "Film at 12"] { tab.click(step) }

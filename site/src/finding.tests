@@ -1,6 +1,6 @@
 import test_tabs { BrowserTab, css }
 import ./helpers {
-  accuse, answer_field, code_of_x, code_of_y, degrees, is_fresh, link_code, meters,
+  accuse, answer_field, code_of_x, code_of_y, crosses, degrees, is_fresh, link_code, meters,
   mystery_practice, mystery_x, mystery_y, open_detective, open_filmed, open_kept, refusal, suspects,
   tally, x_filmed_twice,
 }
@@ -34,6 +34,14 @@ test "a refused answer costs nothing, and the sure rate proves X" {
     == ["The sure rate is 14: every suspect looks different at it. Camera B shows your film at 14."]
   expect replayed(tab) == ["Real speed 34", "If it were 7", "14"]
   expect tab.is_visible("34 turns a second") and not tab.is_visible(refusal)
+}
+
+test "she can prove a suspect that she has crossed out, and type it with a leading zero" {
+  tab = open_kept(code_of_x)
+  for step in ["Cross out 34", "Film at 14"] { tab.click(step) }
+  accuse(tab, "034")
+  expect tab.is_visible("Proved: it's 34.") and tally(tab) == ["1", "1"]
+  expect crosses(tab) == ["34"]
 }
 
 test "a rate that isn't sure can prove it, and so can two films together" {

@@ -1,7 +1,34 @@
-import test_tabs { css, wait }
+import test_tabs { css, open_tab, wait }
 import ./helpers { meters, open_lab }
 
 with test_tabs
+
+test "the lab's settings outlast a visit to the puzzles, but not a reload" {
+  tab = open_tab("/")
+  tab.click("Lab")
+  expect tab.value("Turns a second") == "23" and tab.value("Markings") == "3"
+  expect tab.texts(css(".monitor .rate b")) == ["10", "17"]
+  expect meters(tab) == ["−1 marking a second", "+1 marking a second"]
+  expect tab.texts(css(".fitting"))
+    == ["Camera A fits 3, 13, 23, 33, 43, 53", "Camera B fits 6, 23, 40, 57"]
+
+  tab.type("Turns a second", "40")
+  for step in ["Puzzles", "Lab"] { tab.click(step) }
+  expect tab.value("Turns a second") == "40"
+  expect meters(tab) == ["0 markings a second", "+1 marking a second"]
+  tab.reload()
+  tab.click("Lab")
+  expect tab.value("Turns a second") == "23"
+}
+
+test "two cameras at one rate tell her no more than one" {
+  tab = open_lab(23, 3, 12, 12)
+  expect meters(tab) == ["−3 markings a second", "−3 markings a second"]
+  expect tab.is_visible("36 times slower")
+  speeds = "3, 7, 11, 15, 19, 23, 27, 31, 35, 39, 43, 47, 51, 55, 59"
+  expect tab.texts(css(".fitting")) == ["Camera A fits {speeds}", "Camera B fits {speeds}"]
+  expect tab.count(css(".both")) == 15
+}
 
 test "on a phone, the sliders stay put as she drags each from end to end" {
   set_time_limit(120s)

@@ -52,6 +52,24 @@ test "a choice that's crossed out can't be picked until it's restored" {
   expect tab.count(css(".crossed")) == 0
 }
 
+test "crossing out every choice answers nothing, and the review shows no crosses" {
+  tab = open_tab("/?puzzle=4-77")
+  for speed in offered(tab) { tab.click("Cross out {speed}") }
+  expect crosses(tab) == ["9", "13", "22", "24", "35"]
+  expect tab.count(css(".verdict, .replay")) == 0 and tab.is_visible("? turns a second")
+  tab.click("Cross out 35")
+  pick(tab, 35)
+  expect tab.is_visible("Yes, it's 35.") and crosses(tab) == []
+  expect tab.texts(css(".choice > span")) == [
+    "Fits camera B, but A would show 3 forward, not 3 backward.",
+    "Fits camera A, but B would show a standstill, not 3 backward.",
+    "Fits camera B, but A would show a standstill, not 3 backward.",
+    "Fits camera A, but B would show 5 forward, not 3 backward.",
+    "The real speed. It fits both cameras.",
+  ]
+  expect tab.texts(css(".replay .camera-a figcaption b")) == ["Real speed 35", "If it were 9"]
+}
+
 test "a hint gives away camera A alone, and for this puzzle alone" {
   tab = open_level(4)
   tab.click("Take a hint")

@@ -127,6 +127,15 @@ test "a level's third star leads on to the next, and a finished level can be pla
   expect tab.is_visible("One marking")
 }
 
+test "a level's third star leads back to an earlier level that's unfinished" {
+  tab = come_back(`{"has_learned":true,"stars":{"single":1,"trefoil":2}}`)
+  tab.click("Level 3")
+  pick(tab, deduce(tab))
+  expect tab.is_visible("Level 3 is complete.") and tally(tab) == ["4 of 18", "1", "1"]
+  tab.click("On to level 1")
+  expect tab.texts(css(".title")) == ["One marking"]
+}
+
 test "the whole game can be won" {
   set_time_limit(120s)
   tab = open_level(1)

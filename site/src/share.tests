@@ -1,7 +1,7 @@
 import test_tabs { css, open_tab }
 import ./helpers {
-  come_back, deduce, meters, mystery_practice, mystery_x, offered, open_detective, open_level, pick,
-  puzzle_practice, suspects, tally,
+  accuse, code_of_x, come_back, deduce, link_code, meters, mystery_practice, mystery_x, offered,
+  open_detective, open_level, pick, puzzle_practice, suspects, tally, verdict_word,
 }
 
 with test_tabs
@@ -128,4 +128,19 @@ test "a link to a mystery or a puzzle leaves the other tab counting" {
   tab.visit("/?puzzle=4-77")
   tab.click("Detective")
   expect not tab.is_visible(mystery_practice)
+}
+
+test "a link to both a puzzle and a mystery makes both practice" {
+  tab = open_tab("/?puzzle=4-77&mystery={code_of_x}")
+  expect tab.is_visible(mystery_practice) and link_code(tab) == code_of_x
+  tab.click("Puzzles")
+  expect tab.is_visible(puzzle_practice) and link_code(tab) == "4-77"
+  pick(tab, 35)
+  expect tally(tab) == ["0 of 18", "0", "0"] and tab.address() == "/"
+
+  tab.click("Detective")
+  expect tab.is_visible(mystery_practice) and link_code(tab) == code_of_x
+  tab.click("Film at 14")
+  accuse(tab, "34")
+  expect verdict_word(tab) == "Proved" and tally(tab) == ["0", "0"]
 }

@@ -28,8 +28,9 @@ export const accuse = (typed) => async (tab) => {
   await tab.click("Answer")
 }
 
-// Picks the choice that fits both filmstrips.
-export const solve = async (tab) => tab.click(await tab.run(() => {
+// This runs in the page. It gives the label of the first choice that fits both filmstrips, or of the
+// first that doesn't.
+function findChoice(isRight) {
   const fits = (speed) => [...document.querySelectorAll(".monitor")].every((monitor) => {
     const rate = Number(monitor.querySelector(".rate b").textContent)
     const markings = monitor.querySelectorAll(".screen .marking").length
@@ -37,8 +38,11 @@ export const solve = async (tab) => tab.click(await tab.run(() => {
     return speed * markings % rate === Math.round(drawn * rate * markings / 360)
   })
 
-  return [...document.querySelectorAll(".choice")].find((choice) => fits(parseInt(choice.ariaLabel))).ariaLabel
-}))
+  return [...document.querySelectorAll(".choice")].find((choice) => fits(parseInt(choice.ariaLabel)) === isRight).ariaLabel
+}
+
+export const solve = async (tab) => tab.click(await tab.run(findChoice, true))
+export const miss = async (tab) => tab.click(await tab.run(findChoice, false))
 
 // Each step is a button's label, or a function.
 export const inOrder = (...steps) => async (tab) => {
