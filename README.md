@@ -107,7 +107,7 @@ These stop at whole numbers. Turning them into angles is only tested.
 - A mystery is practice just when it comes from a link. Only a proved verdict that isn't practice is scored, and at most once. (app.stet, casebook.stet, inquiry.stet)
 - Scoring it adds one to Proved, and to With one film if she filmed once, up to 4,294,967,295. It changes nothing else. (progress.stet)
 - An unanswered mystery that's written down reads back the same, with her films, the one that she's watching and her crosses. That rests on its link's code reading back, which is tested for every mystery. A linked or answered one is never written down. (inquiry.stet)
-- The page's code writes to the browser's storage only where it saves her progress, keeps the mystery, backs both up or puts the backup back. Keeping writes nothing but the mystery, and the only text that backing up writes is its own count. (app.stet, keeping.stet, backup.stet)
+- The page's code writes to the browser's storage only where it saves her progress, keeps the mystery, backs both up or puts the backup back. Keeping writes nothing but the mystery, and the only text that backing up writes is its own count. (app.stet, kept_mystery.stet, backup.stet)
 
 **Where the proofs stop**
 
@@ -127,8 +127,8 @@ These stop at whole numbers. Turning them into angles is only tested.
 - That a mystery's deal ends, and favors no suspect and no place on the dial, over 80,000 deals. (mystery.tests)
 - Rule 7 on the page itself: X and Y have the same markup and pixels through the same steps. (test/secret.mjs)
 - All that's drawn or written: the screens, meters, replay, chart and explanations are read back and compared with answers worked out by hand, and every sum that the replay can write is checked. One test checks that forward is clockwise once the styles have been applied, and another wins the whole game from the drawings alone. The icons and the ordinary colors have only been looked at.
-- Rule 14 for damaged progress, on 60 drawn mixes of sound, damaged and absent parts. (saving.tests)
-- Rules 15 to 17 on the page, that her mystery waits behind a link (rule 12), and that a mystery counts once across reloads and tabs. That takes in tabs that have slept through a change, damaged notes, a full storage, and two tabs that are compared with a plain diary. (keeping.tests, full_storage.tests, two_tabs.tests, finding.tests)
+- Rule 14 for damaged progress, on 60 drawn mixes of sound, damaged and absent parts. (saved_progress.tests)
+- Rules 15 to 17 on the page, that her mystery waits behind a link (rule 12), and that a mystery counts once across reloads and tabs. That takes in tabs that have slept through a change, damaged notes, a full storage, and two tabs that are compared with a plain diary. (kept_mystery.tests, full_storage.tests, two_tabs.tests, finding.tests)
 - Rule 14 for a full storage, with Chromium's storage filled to its last character. (test/full_storage.mjs)
 - Rule 14 for a kill, by killing Chromium (test/killed.mjs), and by putting the stored text back to drawn moments in two tabs' play. That takes in what earlier versions saved, links, a damaged backup and a full storage. (backup.tests)
 - Rule 20, by a walk through the lessons, a puzzle of each level, mysteries with each verdict and the lab. (test/narrow.mjs)
@@ -169,7 +169,7 @@ The page is all in site/src, and the scripts that film and measure it are in tes
 | | |
 |-|-|
 | Rules, with no vars or views | motion, scene, shutter, sweep, puzzle, levels, ticket, round, lineup, mystery, mystery_code, verdict, inquiry, progress, lessons, wording |
-| State | playback, game, casebook, saving, keeping, backup |
+| State | playback, game, casebook, saved_progress, kept_mystery, backup |
 | Drawings | plate, monitor, rig, stage, dial, replay, speed_map |
 | Screens and their parts | app, learn, play, question, review, detective, clues, finding, score, share, lab, slider, steady |
 

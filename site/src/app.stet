@@ -7,7 +7,7 @@ import ./casebook
 import ./detective { Detective }
 import ./game
 import ./inquiry { Credit, Inquiry }
-import ./keeping
+import ./kept_mystery
 import ./lab { Lab }
 import ./learn { Learn }
 import ./plate
@@ -15,18 +15,18 @@ import ./play { Play }
 import ./playback
 import ./progress { Progress }
 import ./round { Receipt, Round }
-import ./saving
+import ./saved_progress
 
-// Nothing on the page takes away a star. Only saving's three functions save her progress. That all
-// they do is call a method of Progress, which has to keep what has been won, is only tested
-// (score.tests). keeping.store is proved to write no key but the kept mystery's, and
+// Nothing on the page takes away a star. Only saved_progress's three functions save her progress.
+// That all they do is call a method of Progress, which has to keep what has been won, is only
+// tested (score.tests). kept_mystery.store is proved to write no key but the kept mystery's, and
 // backup.write_file no text but its count. That backup.put_back only brings back what a kill took
 // is tested (backup.tests).
 claim never uses Storage.set except [
-  saving.record,
-  saving.finish_lessons,
-  saving.record_proof,
-  keeping.store,
+  saved_progress.record,
+  saved_progress.finish_lessons,
+  saved_progress.record_proof,
+  kept_mystery.store,
   backup.write_file,
   backup.put_back,
 ]
@@ -34,28 +34,28 @@ claim never uses Storage.set except [
 claim never uses backup.put_back except [backup.recover]
 
 // A round is recorded once. Only its answer makes a Receipt, and only recording it uses that up.
-claim never uses Receipt.cash except [saving.record]
-claim never uses Progress.record except [saving.record]
+claim never uses Receipt.cash except [saved_progress.record]
+claim never uses Progress.record except [saved_progress.record]
 claim never uses Round.answer except [game.end_round]
 claim never uses Round.new except [game.first_round, game.start_round]
 
-claim before saving.record(receipt) {
+claim before saved_progress.record(receipt) {
   game.attempt.is_over() and receipt.level == game.attempt.ticket.level
 }
 
 // A linked puzzle never changes the score.
-claim before saving.record(_) { not game.attempt.is_practice }
+claim before saved_progress.record(_) { not game.attempt.is_practice }
 
 claim before Progress.record(_, level, outcome) { Receipt.cash returned (level, outcome) }
 
 // A mystery counts at most once, by its one Credit, and a linked one never.
-claim never uses Credit.cash except [saving.record_proof]
-claim never uses Progress.record_proof except [saving.record_proof]
+claim never uses Credit.cash except [saved_progress.record_proof]
+claim never uses Progress.record_proof except [saved_progress.record_proof]
 claim never uses Inquiry.answer except [casebook.end_inquiry]
 claim never uses Inquiry.new except [casebook.first_inquiry, casebook.next_inquiry]
-claim never uses inquiry.resume except [keeping.find]
+claim never uses inquiry.resume except [kept_mystery.find]
 
-claim before saving.record_proof(credit) {
+claim before saved_progress.record_proof(credit) {
   casebook.attempt.is_proved()
     and not casebook.attempt.is_practice
     and credit.is_one_film == (casebook.attempt.films.size == 1)
@@ -65,8 +65,8 @@ claim before saving.record_proof(credit) {
 // the browser has been told. That this takes it from the others is only tested (two_tabs.tests).
 claim never uses casebook.end_inquiry except [casebook.answer]
 
-claim before saving.record_proof(_) {
-  any keeping.keep(attempt) returned _ { attempt.is_over() }
+claim before saved_progress.record_proof(_) {
+  any kept_mystery.keep(attempt) returned _ { attempt.is_over() }
 }
 
 claim before Progress.record_proof(_, is_one_film) { Credit.cash returned is_one_film }
@@ -88,14 +88,14 @@ fn opening_mode() -> Mode {
 // What a killed browser lost comes back a moment after the page has opened without it.
 task recover_from_a_kill {
   if not await backup.recover() { return }
-  saving.read_again()
+  saved_progress.read_again()
   _ = casebook.catch_up()
   game.reopen()
   if @mode == :learn { @mode = opening_mode() }
 }
 
 fn start_playing() {
-  saving.finish_lessons()
+  saved_progress.finish_lessons()
   @mode = :play
   Window.scroll_into_view("stage")
 }
@@ -120,7 +120,7 @@ view Page() {
       <PauseButton/>
     </header>
     <main>
-      if saving.has_dropped {
+      if saved_progress.has_dropped {
         <p class="alert warning" role="alert">"Some saved progress couldn't be read."</p>
       }
       <tabs.Panel id="modes" class="bench">

@@ -3,8 +3,8 @@
 // has fallen behind. Since they're always from the same moment, a mystery can't count twice.
 import browser
 import json { Json }
-import ./keeping
-import ./saving
+import ./kept_mystery
+import ./saved_progress
 
 const file_key = "backup"
 
@@ -26,15 +26,15 @@ var latest = Backup {}
 fn stored() -> Backup {
   Backup {
     count: u32.of(Storage.get(:local, count_key)?.to_int() else 0) else 0,
-    progress: Storage.get(:local, saving.key),
-    mystery: Storage.get(:local, keeping.key),
+    progress: Storage.get(:local, saved_progress.key),
+    mystery: Storage.get(:local, kept_mystery.key),
   }
 }
 
 // This runs once her whole step is over, so a copy never has an answer without its score.
 task keep_up {
   run while @has_read_file
-  restart on saving.write_count, keeping.write_count
+  restart on saved_progress.write_count, kept_mystery.write_count
 
   if stored() != @latest { await write_file() }
 }
@@ -71,13 +71,13 @@ pub fn recover() -> Bool {
 // The count goes last, so that a kill in the middle leaves it all to be done again.
 fn put_back(found: Backup) {
   // If there's no room, the older notes have to go, or she could answer their mystery again.
-  if not Storage.set(:local, keeping.key, found.mystery) {
-    _ = Storage.set(:local, keeping.key, none)
+  if not Storage.set(:local, kept_mystery.key, found.mystery) {
+    _ = Storage.set(:local, kept_mystery.key, none)
   }
 
   progress = found.progress else @at_opening.progress
-  if not Storage.set(:local, saving.key, progress) {
-    keeping.make_room_for(() => _ = Storage.set(:local, saving.key, progress))
+  if not Storage.set(:local, saved_progress.key, progress) {
+    kept_mystery.make_room_for(() => _ = Storage.set(:local, saved_progress.key, progress))
   }
 
   _ = Storage.set(:local, count_key, "{found.count}")

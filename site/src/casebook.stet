@@ -3,14 +3,14 @@ import random
 import router
 import storage
 import ./inquiry { Credit, Inquiry }
-import ./keeping
+import ./kept_mystery
 import ./lineup { Lineup }
 import ./motion { Rate, Speed }
 import ./mystery { Mystery }
 import ./mystery_code
-import ./saving
+import ./saved_progress
 
-pub var attempt = first_inquiry(linked_mystery(), keeping.find())
+pub var attempt = first_inquiry(linked_mystery(), kept_mystery.find())
 
 // Each press starts the replay afresh.
 pub var replay_count = 0
@@ -18,10 +18,10 @@ pub var replay_count = 0
 pub live shown = @attempt.lineup()
 pub live debrief = @attempt.debrief()
 
-live other_tabs = storage.watch(keeping.key, on.outside_change: _ = catch_up())
+live other_tabs = storage.watch(kept_mystery.key, on.outside_change: _ = catch_up())
 
 // A mystery is kept from the start, since she may do her sums before she films.
-task keep_first_inquiry { keeping.keep(@attempt) }
+task keep_first_inquiry { kept_mystery.keep(@attempt) }
 
 // The mystery that the page's address names, if a friend has sent one.
 fn linked_mystery() -> Mystery? { mystery_code.read(try router.query("mystery")) }
@@ -60,14 +60,14 @@ fn next_inquiry(take last: Lineup, kept: Inquiry?) -> Inquiry {
 pub fn move_on() {
   claim not @attempt.is_over() and not @attempt.is_practice
 
-  @attempt = next_inquiry(@attempt.lineup(), keeping.find())
-  keeping.keep(@attempt)
+  @attempt = next_inquiry(@attempt.lineup(), kept_mystery.find())
+  kept_mystery.keep(@attempt)
 }
 
 // Takes in what other tabs have done, and returns whether the same mystery is still on the page. A
 // tab that was asleep has heard nothing, so each of her steps begins with this.
 pub fn catch_up() -> Bool {
-  if not keeping.is_behind() { return true }
+  if not kept_mystery.is_behind() { return true }
   code = @attempt.code()
   move_on()
   @attempt.code() == code
@@ -85,8 +85,8 @@ fn end_inquiry(speed: Speed) -> Credit? {
 pub fn answer(speed: Speed) {
   if not catch_up() { return }
   earned = end_inquiry(speed)
-  keeping.keep(@attempt)
-  if take earned is some(credit) { saving.record_proof(take credit) }
+  kept_mystery.keep(@attempt)
+  if take earned is some(credit) { saved_progress.record_proof(take credit) }
 
   // Once a linked mystery is done with, a reload shouldn't bring it back.
   if router.query("mystery") is not none { router.replace("/") }
@@ -97,11 +97,11 @@ pub fn restart_replay() { @replay_count += 1 }
 pub fn film(rate: Rate) {
   if not catch_up() { return }
   @attempt.film(rate)
-  keeping.keep(@attempt)
+  kept_mystery.keep(@attempt)
 }
 
 pub fn toggle_cross(speed: Speed) {
   if not catch_up() { return }
   @attempt.toggle_cross(speed)
-  keeping.keep(@attempt)
+  kept_mystery.keep(@attempt)
 }

@@ -3,7 +3,7 @@ import router
 import ./levels { Level }
 import ./motion { Speed }
 import ./round { Receipt, Round }
-import ./saving
+import ./saved_progress
 import ./ticket { Ticket }
 
 pub var attempt = first_round(linked_ticket())
@@ -20,13 +20,15 @@ pub var is_milestone = false
 pub live level = @attempt.ticket.level
 
 pub live next_level = if @is_milestone {
-  saving.standing.first_unfinished() else @level
+  saved_progress.standing.first_unfinished() else @level
 } else {
   @level
 }
 
 pub fn is_newcomer() -> Bool {
-  linked_ticket() is none and not saving.standing.has_learned and saving.standing.total_stars() == 0
+  linked_ticket() is none
+    and not saved_progress.standing.has_learned
+    and saved_progress.standing.total_stars() == 0
 }
 
 // The puzzle that the page's address names, if a friend has sent one.
@@ -41,7 +43,7 @@ fn random_ticket(chosen: Level) -> Ticket {
   Ticket { level: chosen, seed: Random.below(ticket.seed_count) }
 }
 
-fn opening_level() -> Level { saving.standing.first_unfinished() else :by_eye }
+fn opening_level() -> Level { saved_progress.standing.first_unfinished() else :by_eye }
 
 fn first_round(link: Ticket?) -> Round {
   claim result.is_practice == (link is not none)
@@ -91,7 +93,7 @@ fn end_round(speed: Speed) -> Receipt? {
 
 pub fn answer(speed: Speed) {
   if not @attempt.accepts(speed) { return }
-  if end_round(speed) is some(receipt) { @is_milestone = saving.record(take receipt) }
+  if end_round(speed) is some(receipt) { @is_milestone = saved_progress.record(take receipt) }
   @compared = if speed != @attempt.puzzle.answer() {
     speed
   } else {

@@ -3,13 +3,13 @@ import icons { Icon }
 import ./game
 import ./levels { Level }
 import ./progress { stars_per_level }
-import ./saving
+import ./saved_progress
 
 pub view LevelButtons() {
   <div class="steps" role="group" aria-label="Levels">
     <span>"Level"</span>
     for level in Level.all {
-      stars = saving.standing.stars_at(level)
+      stars = saved_progress.standing.stars_at(level)
       <button
         aria-label="Level {level.number()}"
         aria-pressed={level == game.level}
@@ -30,17 +30,18 @@ pub view LevelButtons() {
 pub view Tally() {
   <p class="tally">
     <span>
-      "Stars " <b>"{saving.standing.total_stars()} of {stars_per_level * Level.all.size}"</b>
+      "Stars "
+      <b>"{saved_progress.standing.total_stars()} of {stars_per_level * Level.all.size}"</b>
     </span>
-    <span>"Streak " <b>"{saving.standing.streak}"</b></span>
-    <span>"Best " <b>"{saving.standing.best_streak}"</b></span>
+    <span>"Streak " <b>"{saved_progress.standing.streak}"</b></span>
+    <span>"Best " <b>"{saved_progress.standing.best_streak}"</b></span>
   </p>
 }
 
 pub view ProofTally() {
   <p class="tally">
-    <span>"Proved " <b>"{saving.standing.proved}"</b></span>
-    <span>"With one film " <b>"{saving.standing.with_one_film}"</b></span>
+    <span>"Proved " <b>"{saved_progress.standing.proved}"</b></span>
+    <span>"With one film " <b>"{saved_progress.standing.with_one_film}"</b></span>
   </p>
 }
 
@@ -48,7 +49,7 @@ pub view ProofTally() {
 pub view Milestone() {
   <p class="milestone">
     <Icon name={icons.sparkles}/>
-    if saving.standing.first_unfinished() is none {
+    if saved_progress.standing.first_unfinished() is none {
       "That's every star. You'll never trust a wagon wheel again."
     } else {
       "Level {game.level.number()} is complete."

@@ -3,7 +3,7 @@
 // won. The only other is a second try at saving, which changes nothing.
 import storage
 import ./inquiry { Credit }
-import ./keeping
+import ./kept_mystery
 import ./progress { Progress }
 import ./round { Receipt }
 
@@ -37,7 +37,7 @@ pub fn read_again() { @slot.read_again() }
 // change that it couldn't save.
 fn finish_saving() {
   if @slot.has_failed {
-    keeping.make_room_for(() => @slot.change(_ => {}))
+    kept_mystery.make_room_for(() => @slot.change(_ => {}))
   }
 
   @write_count += 1
