@@ -107,7 +107,7 @@ These stop at whole numbers. Turning them into angles is only tested.
 - A mystery is practice just when it comes from a link. Only a proved verdict that isn't practice is scored, and at most once. (app.stet, casebook.stet, inquiry.stet)
 - Scoring it adds one to Proved, and to With one film if she filmed once, up to 4,294,967,295. It changes nothing else. (progress.stet)
 - An unanswered mystery that's written down reads back the same, with her films, the one that she's watching and her crosses. That rests on its link's code reading back, which is tested for every mystery. A linked or answered one is never written down. (inquiry.stet)
-- The page's code writes to the browser's storage only where it saves her progress, keeps the mystery, backs both up or puts the backup back. Keeping writes nothing but the mystery, and the only text that backing up writes is its own count. (app.stet, kept_mystery.stet, backup.stet)
+- The page's code writes to the browser's storage only where it saves her progress, keeps the mystery, backs both up or puts the backup back. Keeping writes nothing but the mystery, and the only text that backing up writes is its own count. (app.stet, store.stet)
 
 **Where the proofs stop**
 
@@ -169,7 +169,7 @@ The page is all in site/src, and the scripts that film and measure it are in tes
 | | |
 |-|-|
 | Rules, with no vars or views | motion, scene, shutter, sweep, puzzle, levels, ticket, round, lineup, mystery, mystery_code, verdict, inquiry, progress, lessons, wording |
-| State | playback, game, casebook, saved_progress, kept_mystery, backup |
+| State | playback, game, casebook, store, saved_progress, kept_mystery, backup |
 | Drawings | plate, monitor, rig, stage, dial, replay, speed_map |
 | Screens and their parts | app, learn, play, question, review, detective, clues, finding, score, share, lab, slider, steady |
 

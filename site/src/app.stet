@@ -16,22 +16,32 @@ import ./playback
 import ./progress { Progress }
 import ./round { Receipt, Round }
 import ./saved_progress
+import ./store
 
-// Nothing on the page takes away a star. Only saved_progress's three functions save her progress.
-// That all they do is call a method of Progress, which has to keep what has been won, is only
-// tested (score.tests). kept_mystery.store is proved to write no key but the kept mystery's, and
-// backup.write_file no text but its count. That backup.put_back only brings back what a kill took
-// is tested (backup.tests).
+// Only store.stet writes to the browser, and each of its writers has just the callers that it
+// lists.
 claim never uses Storage.set except [
+  store.change_progress,
+  store.set_notes,
+  store.count_backup,
+  store.write_backup,
+  store.put_back,
+]
+
+claim never uses store.write_notes except [kept_mystery.keep, store.put_back]
+claim never uses store.count_backup except [backup.write_file]
+claim never uses store.write_backup except [backup.write_file]
+
+// Nothing on the page takes away a star. That all these three do is call a method of Progress,
+// which has to keep what has been won, is only tested (score.tests). So is that putting the backup
+// back only brings back what a kill took (backup.tests).
+claim never uses store.change_progress except [
   saved_progress.record,
   saved_progress.finish_lessons,
   saved_progress.record_proof,
-  kept_mystery.store,
-  backup.write_file,
-  backup.put_back,
 ]
 
-claim never uses backup.put_back except [backup.recover]
+claim never uses store.put_back except [backup.recover]
 
 // A round is recorded once. Only its answer makes a Receipt, and only recording it uses that up.
 claim never uses Receipt.cash except [saved_progress.record]
@@ -88,7 +98,7 @@ fn opening_mode() -> Mode {
 // What a killed browser lost comes back a moment after the page has opened without it.
 task recover_from_a_kill {
   if not await backup.recover() { return }
-  saved_progress.read_again()
+  store.read_progress_again()
   _ = casebook.catch_up()
   game.reopen()
   if @mode == :learn { @mode = opening_mode() }

@@ -9,6 +9,7 @@ import ./motion { Rate, Speed }
 import ./mystery { Mystery }
 import ./mystery_code
 import ./saved_progress
+import ./store
 
 pub var attempt = first_inquiry(linked_mystery(), kept_mystery.find())
 
@@ -18,7 +19,7 @@ pub var replay_count = 0
 pub live shown = @attempt.lineup()
 pub live debrief = @attempt.debrief()
 
-live other_tabs = storage.watch(kept_mystery.key, on.outside_change: _ = catch_up())
+live other_tabs = storage.watch(store.mystery_key, on.outside_change: _ = catch_up())
 
 // A mystery is kept from the start, since she may do her sums before she films.
 task keep_first_inquiry { kept_mystery.keep(@attempt) }

@@ -1,43 +1,30 @@
-// The dealt mystery that she hasn't answered, as the browser keeps it. It has a key of its own, so
-// that no damage to it can touch her progress. It isn't in a slot, which would keep a copy of
-// damaged text, and would leave an old value saved when a new one doesn't fit.
+// Keeps the dealt mystery that she hasn't answered, through reloads and across the browser's tabs.
 //
 // A mystery is either kept, and shared by all the tabs, or belongs to just one of them. A tab that
 // takes it out of the storage has it to itself, and the others give it up. So it counts only once.
 import ./inquiry { Inquiry }
-
-pub const key = "mystery"
+import ./store
 
 // The notes on the page's mystery, as this tab last kept them. It's none if that one isn't kept.
 var shared: Text? = none
 
-// Each of this tab's writes is backed up.
-pub var write_count = 0
-
-fn stored() -> Text? { Storage.get(:local, key) }
-
-fn store(text: Str?) -> Bool {
-  claim before Storage.set(_, written, _) { written == "mystery" }
-
-  Storage.set(:local, key, text)
-}
-
 pub fn find() -> Inquiry? {
   claim if result is some(kept) { not kept.is_practice and not kept.is_over() }
 
-  inquiry.resume(try stored())
+  inquiry.resume(try store.notes())
 }
 
 // Whether another tab has played on with the page's mystery, or has taken it away. Damage is no
 // reason to stop her, and her next step mends it.
 pub fn is_behind() -> Bool {
-  @shared is not none and stored() != @shared and (stored() is none or find() is not none)
+  notes = store.notes()
+  @shared is not none and notes != @shared and (notes is none or find() is not none)
 }
 
 // Brings the browser up to date with the mystery on the page, and forgets one that's answered.
 pub fn keep(attempt: Inquiry) {
   // Hers waits while a linked one is on the page.
-  claim if attempt.is_practice { store never called }
+  claim if attempt.is_practice { Storage.set never called }
 
   if attempt.is_practice { return }
 
@@ -46,19 +33,12 @@ pub fn keep(attempt: Inquiry) {
   kept = find()
   if kept is some(other) and other.code() != attempt.code() { return }
 
-  if kept != attempt {
-    // If there's no room, the older notes have to go, or a reload would give her a film back.
-    if not store(attempt.notes()) { _ = store(none) }
-    @write_count += 1
-  }
-
-  @shared = stored()
+  if kept != attempt { store.write_notes(attempt.notes()) }
+  @shared = store.notes()
 }
 
-// Gives the kept mystery's room to something that matters more, and puts it back if it still fits.
-pub fn make_room_for(save: fn()) {
-  notes = stored() else return
-  _ = store(none)
-  save()
-  if not store(notes) and @shared == notes { @shared = none }
+// This tab has taken these notes out to make room. If they're the page's mystery, it plays on
+// alone.
+pub fn stop_sharing(notes: Str) {
+  if @shared == notes { @shared = none }
 }
