@@ -2,8 +2,8 @@
 // Rule 18, whichever slider she drags and whatever is in sight. Each part of the lab that a slider
 // can change is filmed as large as it gets, with settings that change it the most.
 import { withBrowser } from "./support/browser.mjs"
-import { checkDrag, scrollTo, sliderAt, sliders, toAndFro } from "./support/dragging.mjs"
-import { lab } from "./support/film.mjs"
+import { checkDrag, toAndFro } from "./support/dragging.mjs"
+import { lab, scrollTo, sliderAt, sliders } from "./support/play.mjs"
 
 const { speed, markings, rateA, replay } = sliders
 

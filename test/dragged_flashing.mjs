@@ -1,8 +1,8 @@
 #!/usr/bin/env node
 // Rule 18 while a slider is dragged, in the ways that players have tried.
 import { withBrowser } from "./support/browser.mjs"
-import { checkDrag, scrollTo, sliderAt, sliders, toAndFro } from "./support/dragging.mjs"
-import { inOrder, lab } from "./support/film.mjs"
+import { checkDrag, toAndFro } from "./support/dragging.mjs"
+import { inOrder, lab, scrollTo, sliderAt, sliders } from "./support/play.mjs"
 import { report } from "./support/report.mjs"
 
 const size = [1536, 960]

@@ -2,7 +2,7 @@
 // Rule 18, as Chromium paints it: snapshots replace each other without any bright flashing. The
 // page repeats each second, so this films one second of each scene, and measures its pixels.
 import { withBrowser } from "./support/browser.mjs"
-import { lab } from "./support/film.mjs"
+import { lab } from "./support/play.mjs"
 import { check, phone } from "./support/steadiness.mjs"
 
 const addStyle = (css) => (tab) => tab.run((css) => {

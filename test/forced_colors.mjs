@@ -2,8 +2,8 @@
 // Forced colors replace the page's background, but leave an SVG's own colors alone. So this measures
 // the pixels of what's drawn straight on that background, against the same pixels without it.
 import { withBrowser } from "./support/browser.mjs"
-import { accuse, inOrder, mysteryX } from "./support/film.mjs"
 import { luminances } from "./support/light.mjs"
+import { accuse, inOrder, mysteryX } from "./support/play.mjs"
 import { report } from "./support/report.mjs"
 
 // At this zoom, even a thin stroke has some solid pixels.

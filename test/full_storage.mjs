@@ -1,8 +1,9 @@
 #!/usr/bin/env node
-// Rule 14 for a full storage, at Chromium's real limit. A page test's storage is either full or not, so it can't have
-// room for her progress or for the kept mystery, but not for both.
+// Rule 14 for a full storage, at Chromium's real limit. A page test's storage is either full or not,
+// so it can't have room for her progress or for the kept mystery, but not for both.
 import { withBrowser } from "./support/browser.mjs"
-import { accuse, inOrder, solve } from "./support/film.mjs"
+import { accuse, inOrder, solve } from "./support/play.mjs"
+import { report } from "./support/report.mjs"
 
 const notesOnX = JSON.stringify({ code: "pnrhjhcw", films: [14], watched: 14, crossed_out: [7, 16, 25, 43, 52] })
 const progress = (changes) => JSON.stringify({
@@ -63,8 +64,7 @@ await withBrowser(process.env.SITE, async (open) => {
     }))
 
     const passed = JSON.stringify(found) === JSON.stringify({ ...after, isWarned })
-    console.log(passed ? `ok: ${name}` : `FAILED: ${name}: ${JSON.stringify(found)}`)
-    if (!passed) process.exitCode = 1
+    report(passed, name, passed ? [] : [JSON.stringify(found)])
     await tab.close()
   }
 })

@@ -5,7 +5,7 @@
 import { setTimeout as sleep } from "node:timers/promises"
 import { isDeepStrictEqual } from "node:util"
 import { withBrowser } from "./support/browser.mjs"
-import { accuse, inOrder, miss, solve } from "./support/film.mjs"
+import { accuse, inOrder, miss, solve } from "./support/play.mjs"
 import { report } from "./support/report.mjs"
 
 const withX = { mystery: JSON.stringify({ code: "pnrhjhcw", films: [], crossed_out: [] }) }

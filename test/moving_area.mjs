@@ -2,8 +2,9 @@
 // Rule 18, whatever the speeds and rates. flashing.mjs films a few settings, and measures what does
 // flash. This measures all that could: every pixel that a turning marking or ring can reach.
 import { textSizes, withBrowser } from "./support/browser.mjs"
-import { accuse, busiestMystery } from "./support/film.mjs"
 import { densestShare, mostFlashing } from "./support/light.mjs"
+import { accuse, busiestMystery, sliders } from "./support/play.mjs"
+import { report } from "./support/report.mjs"
 
 const [narrowest, widest, widthStep] = [360, 2000, 20]
 
@@ -15,7 +16,7 @@ const scenes = [
     count: 5,
     async setUp(tab) {
       await tab.click("Lab")
-      await tab.slide("Turns a second", 1)
+      await tab.slide(sliders.speed, 1)
     },
   },
   {
@@ -67,10 +68,9 @@ async function check(open, { name, address, count, setUp }, textSize) {
   }
 
   await tab.close()
-  const passed = 0 < worst.share && worst.share <= mostFlashing
-  console.log(`${passed ? "ok" : "FAILED"}: ${name}, in text of ${textSize} pixels`)
-  console.log(`  ${worst.share.toFixed(3)} of an eyeful can move, in a window ${worst.width} wide`)
-  if (!passed) process.exitCode = 1
+  report(0 < worst.share && worst.share <= mostFlashing, `${name}, in text of ${textSize} pixels`, [
+    `${worst.share.toFixed(3)} of an eyeful can move, in a window ${worst.width} wide`,
+  ])
 }
 
 await withBrowser(process.env.SITE, async (open) => {

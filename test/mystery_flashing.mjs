@@ -1,7 +1,7 @@
 #!/usr/bin/env node
 // Rule 18 and Pause in Detective, measured as in flashing.mjs.
 import { withBrowser } from "./support/browser.mjs"
-import { accuse, busiestMystery, inOrder, mysteryX } from "./support/film.mjs"
+import { accuse, busiestMystery, inOrder, mysteryX } from "./support/play.mjs"
 import { check, phone } from "./support/steadiness.mjs"
 
 const scenes = [

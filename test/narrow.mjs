@@ -1,7 +1,8 @@
 #!/usr/bin/env node
 // No screen scrolls sideways in a window 320 pixels wide. A page test can't set the size of the text.
 import { textSizes, withBrowser } from "./support/browser.mjs"
-import { accuse, lab, longestMystery, mysteryX, solve } from "./support/film.mjs"
+import { accuse, inOrder, lab, longestMystery, mysteryX, solve } from "./support/play.mjs"
+import { report } from "./support/report.mjs"
 
 const size = [320, 640]
 
@@ -34,15 +35,15 @@ function findOverflows() {
 
 async function check(open, [address, steps], textSize) {
   const tab = await open(address, size, { textSize })
+  const faults = []
   for (const [count, step] of [() => {}, ...steps].entries()) {
-    await (typeof step === "string" ? tab.click(step) : step(tab))
+    await inOrder(step)(tab)
     const overflows = await tab.run(findOverflows)
-    if (overflows.length === 0) continue
-    console.log(`FAILED: ${address}, after ${count} steps, in text of ${textSize} pixels: ${overflows.join(", ")}`)
-    process.exitCode = 1
+    if (overflows.length > 0) faults.push(`after ${count} steps: ${overflows.join(", ")}`)
   }
 
   await tab.close()
+  report(faults.length === 0, `a walk from ${address}, in text of ${textSize} pixels`, faults)
 }
 
 await withBrowser(process.env.SITE, async (open) => {

@@ -2,7 +2,8 @@
 // Rule 7. X and Y differ only in their speeds, and both fit films at 12 and 8. So at every step,
 // and in every frame, the two pages have to have the same markup and the same pixels.
 import { withBrowser } from "./support/browser.mjs"
-import { accuse, inOrder, mysteryX, mysteryY } from "./support/film.mjs"
+import { accuse, inOrder, mysteryX, mysteryY } from "./support/play.mjs"
+import { report } from "./support/report.mjs"
 
 const fitting = ["Film at 12", "Cross out 7", "Film at 8", "Film at 10", "Film at 12", accuse("6")]
 
@@ -48,7 +49,6 @@ await withBrowser(process.env.SITE, async (open) => {
     const sameMarkup = x.map(({ markup }, at) => markup === y[at].markup)
     const samePixels = x.map(({ pixels }, at) => pixels.equals(y[at].pixels))
     const passed = [sameMarkup, samePixels].every((same) => same.every((is, at) => is === at < sameFor))
-    console.log(`${passed ? "ok" : "FAILED"}: ${name}\n  same markup: ${sameMarkup}\n  same pixels: ${samePixels}`)
-    if (!passed) process.exitCode = 1
+    report(passed, name, [`same markup: ${sameMarkup}`, `same pixels: ${samePixels}`])
   }
 })

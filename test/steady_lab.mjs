@@ -3,7 +3,7 @@
 // page's height, which would move them all if she had scrolled to its foot. Nothing is cut off to
 // that end. A page test can't set the size of the text.
 import { textSizes, withBrowser } from "./support/browser.mjs"
-import { sliders } from "./support/dragging.mjs"
+import { sliders } from "./support/play.mjs"
 import { report } from "./support/report.mjs"
 
 // Between them, these have the shortest and the longest of everything that the lab writes.
@@ -53,11 +53,11 @@ async function check(open, textSize, zoom) {
   for (const width of drawWidths()) {
     await tab.resize([width * zoom, 700 * zoom])
     const fault = await tab.run(findFault, labels, [...extremes, ...Array.from({ length: 4 }, drawSetting)])
-    if (fault) faults.push(`\n  at ${width} pixels, ${fault}`)
+    if (fault) faults.push(`at ${width} pixels, ${fault}`)
   }
 
   await tab.close()
-  report(faults.length === 0, `text of ${textSize} pixels, at ${100 * zoom}% zoom${faults.join("")}`)
+  report(faults.length === 0, `text of ${textSize} pixels, at ${100 * zoom}% zoom`, faults)
 }
 
 await withBrowser(process.env.SITE, async (open) => {

@@ -3,8 +3,9 @@
 // a drawing in which no pixel swings that far between any two angles can't flash, however large it
 // is or fast it turns. This turns each drawing by hand, zoomed until its thinnest lines are solid.
 import { withBrowser } from "./support/browser.mjs"
-import { lab } from "./support/film.mjs"
 import { flashSwing, luminances } from "./support/light.mjs"
+import { lab } from "./support/play.mjs"
+import { report } from "./support/report.mjs"
 
 // Markings that couldn't be seen would never flash either, so they have to use most of what's allowed.
 const leastSwing = 0.08
@@ -49,9 +50,7 @@ async function check(open, { name, address = "/", drawing, parts = ".pattern, .r
   const [darkest, brightest] = [Math.min, Math.max].map((pick) =>
     frames.reduce((soFar, frame) => soFar.map((light, at) => pick(light, frame[at]))))
   const swing = brightest.reduce((most, light, at) => Math.max(most, light - darkest[at]), 0)
-  const passed = least <= swing && swing < flashSwing
-  console.log(`${passed ? "ok" : "FAILED"}: ${name}, whose pixels swing by up to ${swing.toFixed(3)} of white`)
-  if (!passed) process.exitCode = 1
+  report(least <= swing && swing < flashSwing, `${name}, whose pixels swing by up to ${swing.toFixed(3)} of white`)
 }
 
 await withBrowser(process.env.SITE, async (open) => {

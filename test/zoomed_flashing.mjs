@@ -2,8 +2,10 @@
 // Rule 18 on a zoomed page, where one screen can fill an eyeful by itself.
 import { isDeepStrictEqual } from "node:util"
 import { withBrowser } from "./support/browser.mjs"
-import { film, findScreens, lab, pixelsOf } from "./support/film.mjs"
+import { film, findScreens, pixelsOf } from "./support/film.mjs"
 import { densestShare, flashingPixels, mostFlashing } from "./support/light.mjs"
+import { lab } from "./support/play.mjs"
+import { report } from "./support/report.mjs"
 
 // Each zoom has to divide this into whole pixels.
 const size = [1296, 516]
@@ -35,9 +37,9 @@ async function check(open, { speed, readings }, zoom) {
   const share = densestShare(flashingPixels(frames), size)
   const changes = screens.map(({ box }) => countSnapshots(frames, pixelsOf(box, size).all))
   const passed = share <= mostFlashing && isDeepStrictEqual([changes, meters], [rates, readings])
-  console.log(`${passed ? "ok" : "FAILED"}: six markings at speed ${speed}, at ${100 * zoom}% zoom`)
-  console.log(`  ${share.toFixed(3)} of an eyeful flashes, in ${changes.join(" and ")} snapshots: ${meters.join(", ")}`)
-  if (!passed) process.exitCode = 1
+  report(passed, `six markings at speed ${speed}, at ${100 * zoom}% zoom`, [
+    `${share.toFixed(3)} of an eyeful flashes, in ${changes.join(" and ")} snapshots: ${meters.join(", ")}`,
+  ])
 }
 
 await withBrowser(process.env.SITE, async (open) => {

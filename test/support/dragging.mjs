@@ -2,19 +2,6 @@
 import { densestShare, flashingPixels, luminances, mostFlashing } from "./light.mjs"
 import { report } from "./report.mjs"
 
-export const sliders = {
-  speed: "Turns a second",
-  markings: "Markings",
-  rateA: "Camera A's snapshots a second",
-  rateB: "Camera B's snapshots a second",
-  replay: "Moment in the replay",
-}
-
-export const sliderAt = (label) => `input[aria-label="${label}"]`
-
-export const scrollTo = (selector, block = "center") => (tab) =>
-  tab.run((selector, block) => document.querySelector(selector).scrollIntoView({ block }), selector, block)
-
 // A path gives the slider's value after so many seconds. This one goes there and back, again and again.
 export const toAndFro = (from, to, timesASecond) => (seconds) =>
   to + (from - to) * Math.abs(2 * (seconds * timesASecond % 1) - 1)

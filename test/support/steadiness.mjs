@@ -1,6 +1,7 @@
 // Films one second of a scene, and measures its pixels against rule 18.
 import { film, findScreens, pixelsOf } from "./film.mjs"
 import { densestShare, flashingPixels, mostFlashing } from "./light.mjs"
+import { report } from "./report.mjs"
 
 const framesASecond = 60
 export const desktop = [1280, 800], phone = [390, 800]
@@ -46,10 +47,7 @@ export async function check(open, { name, address = "/", size = desktop, textSiz
   const measures = [...measure(frames, screens, size, isPaused)]
   const broken = new Set(measures.filter(({ value, most }) => !(value <= most)).map(({ kind }) => kind))
   const passed = [...broken].sort().join() === expected.join() && isFrozen === Boolean(isPaused)
-  console.log(`${passed ? "ok" : "FAILED"}: ${name}${isFrozen ? ", in which camera A stands still" : ""}`)
-  for (const { what, value, most } of measures) {
-    console.log(`  ${what}: ${Number(value.toFixed(4))}, ${value <= most ? "within" : "OVER"} ${most}`)
-  }
-
-  if (!passed) process.exitCode = 1
+  const details = measures.map(({ what, value, most }) =>
+    `${what}: ${Number(value.toFixed(4))}, ${value <= most ? "within" : "OVER"} ${most}`)
+  report(passed, `${name}${isFrozen ? ", in which camera A stands still" : ""}`, details)
 }
