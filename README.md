@@ -133,16 +133,16 @@ These stop at whole numbers. Turning them into angles is only tested.
 - Rule 14 for a kill, by killing Chromium (test/killed.mjs), and by putting the stored text back to drawn moments in two tabs' play. That takes in what earlier versions saved, links, a damaged backup and a full storage. (backup.tests)
 - Rule 20, by a walk through the lessons, a puzzle of each level, mysteries with each verdict and the lab. (test/narrow.mjs)
 - Rule 19, for extreme and drawn settings, at 13 widths for each size of text, and zoomed. (test/steady_lab.mjs)
-- Rule 18 for drags. test/any_drag.mjs films each part of the lab at 400% while a slider races, and test/dragged_flashing.mjs films a sweep of the replay from 100% to 400%. Page tests count the changes in each second of a drag. (lab.tests, replay.tests)
+- Rule 18 for drags. test/flashing_drag_lab.mjs films each part of the lab at 400% while a slider races, and test/flashing_drag_replay.mjs also films a sweep of the replay from 100% to 400%. Page tests count the changes in each second of a drag. (lab.tests, replay.tests)
 - Rule 22, by the pixels of each screen that has a map, in Chromium's two emulated themes. (test/forced_colors.mjs)
 - Rule 21, in windows up to 2,000 pixels wide and at each size of text, and the rings' thickness. (test/legible.mjs)
 - The controls, and saved progress: in two tabs, with the storage full, and as earlier versions saved it.
-- Rule 18 for snapshots. One test checks that no frame's markup is blank, faded or covered, and another fails at any new animation, transition or filter in the project's style sheets. test/flashing.mjs and test/mystery_flashing.mjs film eleven scenes in Chromium, for a second each, and measure their pixels:
+- Rule 18 for snapshots. One test checks that no frame's markup is blank, faded or covered, and another fails at any new animation, transition or filter in the project's style sheets. test/flashing_snapshots_lab.mjs and test/flashing_snapshots_games.mjs film eleven scenes in Chromium, for a second each, and measure their pixels:
   - A screen changes only when a snapshot comes, and nothing changes around its pattern. Nothing at all moves on a paused page.
   - A screen's average brightness swings by at most 1%, or 4% while a wrong speed's rings slip over the markings.
-  - At most a quarter of any 341 by 256 pixels flashes more than three times a second, which is the area that WCAG 2.3.1 allows. test/zoomed_flashing.mjs measures that for the lab's busiest settings, from 100% to 400% zoom, and finds no pixel that flashes.
+  - At most a quarter of any 341 by 256 pixels flashes more than three times a second, which is the area that WCAG 2.3.1 allows. test/flashing_snapshots_zoomed.mjs measures that for the lab's busiest settings, from 100% to 400% zoom, and finds no pixel that flashes.
 
-  For the settings that aren't filmed, test/swing.mjs turns each kind of drawing through 11 angles at 400%, and checks that no pixel swings by a tenth of white. It leaves out the replay's one bright tag and its spiral, which take 1.5 seconds or more to come round unless they're dragged. As a second guard at 100%, test/moving_area.mjs measures every pixel that a turning marking or ring can reach, in windows from 360 to 2,000 pixels wide and at each of Chromium's five text sizes. That stays within the quarter. Nothing has been measured above 400%, and the page hasn't had a photosensitivity audit.
+  For the settings that aren't filmed, test/flashing_bound_brightness.mjs turns each kind of drawing through 11 angles at 400%, and checks that no pixel swings by a tenth of white. It leaves out the replay's one bright tag and its spiral, which take 1.5 seconds or more to come round unless they're dragged. As a second guard at 100%, test/flashing_bound_area.mjs measures every pixel that a turning marking or ring can reach, in windows from 360 to 2,000 pixels wide and at each of Chromium's five text sizes. That stays within the quarter. Nothing has been measured above 400%, and the page hasn't had a photosensitivity audit.
 
 ## Known limits
 
@@ -172,6 +172,17 @@ The page is all in site/src, and the scripts that film and measure it are in tes
 | State | playback, game, casebook, store, saved_progress, kept_mystery, backup |
 | Drawings | plate, monitor, rig, stage, dial, replay, speed_map |
 | Screens and their parts | app, learn, play, question, review, detective, clues, finding, score, share, lab, slider, steady |
+
+A new scene for rule 18 goes in the script that's named for it. Each is kept under a minute.
+
+| What might flash | Script in test/ |
+|-|-|
+| Snapshots in Learn or the lab | flashing_snapshots_lab.mjs |
+| Snapshots in Puzzles or Detective | flashing_snapshots_games.mjs |
+| Snapshots on a zoomed page | flashing_snapshots_zoomed.mjs |
+| Anything, as one of the lab's four numbers is dragged | flashing_drag_lab.mjs |
+| Anything, as the replay's slider is dragged | flashing_drag_replay.mjs |
+| A new drawing that turns, at any setting | both flashing_bound_brightness.mjs and flashing_bound_area.mjs |
 
 It uses Stet's look, with its alert, and its tabs, toasts, tooltips and icons. It has no table, dialog, menu or shortcut that another part would fit.
 

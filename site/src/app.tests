@@ -92,7 +92,7 @@ fn lines_with_effects(file: [u8]) -> List<Text> {
   text.lines().filter(line => words.any(word => line.contains(word))).map(line => copy line.trim())
 }
 
-// test/flashing.mjs films only some scenes, for a second each. This also catches an effect that
+// The scripts in test/ film only some scenes, for a second each. This also catches an effect that
 // waits for a hover, a delay or a media query. Before you add a line here, film a scene that has
 // it.
 test "the only effects in the style sheets are the real disc's slow bobbing and mist" {

@@ -58,10 +58,11 @@ export function flashingPixels(frames) {
   return swings.map((count) => count > 6)
 }
 
-// The share of an eyeful that WCAG 2.3.1 allows to flash.
+// The share of an eyeful that WCAG 2.3.1 allows to flash. An eyeful is any 341 by 256 pixels, which
+// is its ten degrees of sight.
 export const mostFlashing = 0.25
 
-// The largest share of any 341 by 256 pixels that's marked. That's WCAG's ten degrees of sight.
+// The largest share of any eyeful that's marked.
 export function densestShare(marks, [width, height]) {
   const [across, down] = [341, 256], stride = width + 1
   const sums = new Int32Array(stride * (height + 1))

@@ -1,5 +1,5 @@
 #!/usr/bin/env node
-// Rule 18 on a zoomed page, where one screen can fill an eyeful by itself.
+// Rule 18 for snapshots on a zoomed page, where one screen can fill an eyeful by itself.
 import { isDeepStrictEqual } from "node:util"
 import { withBrowser } from "./support/browser.mjs"
 import { film, findScreens, pixelsOf } from "./support/film.mjs"

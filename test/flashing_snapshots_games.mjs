@@ -1,10 +1,13 @@
 #!/usr/bin/env node
-// Rule 18 and Pause in Detective, measured as in flashing.mjs.
+// Rule 18 for snapshots, in Puzzles and Detective at 100% zoom. The page repeats each second, so this
+// films one second of each scene, and measures its pixels.
 import { withBrowser } from "./support/browser.mjs"
+import { checkSnapshots, phone } from "./support/flashing_snapshots.mjs"
 import { accuse, busiestMystery, inOrder, mysteryX } from "./support/play.mjs"
-import { check, phone } from "./support/steadiness.mjs"
 
 const scenes = [
+  { name: "a puzzle on a phone", address: "/?puzzle=6-8", size: phone },
+  { name: "a wrong answer's rings", address: "/?puzzle=5-8", setUp: (tab) => tab.click("9 turns a second") },
   { name: "a mystery, with camera B off", address: busiestMystery, size: phone },
   { name: "a mystery's rings, slipping on both screens", address: busiestMystery, setUp: inOrder("Film at 16", accuse("60")) },
   {
@@ -16,5 +19,5 @@ const scenes = [
 ]
 
 await withBrowser(process.env.SITE, async (open) => {
-  for (const scene of scenes) await check(open, scene)
+  for (const scene of scenes) await checkSnapshots(open, scene)
 })

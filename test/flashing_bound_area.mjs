@@ -1,6 +1,6 @@
 #!/usr/bin/env node
-// Rule 18, whatever the speeds and rates. flashing.mjs films a few settings, and measures what does
-// flash. This measures all that could: every pixel that a turning marking or ring can reach.
+// Rule 18, whatever the speeds and rates. The films have a few settings, and measure what does flash.
+// This measures all that could: every pixel that a turning marking or ring can reach.
 import { textSizes, withBrowser } from "./support/browser.mjs"
 import { densestShare, mostFlashing } from "./support/light.mjs"
 import { accuse, busiestMystery, sliders } from "./support/play.mjs"

@@ -1,27 +1,25 @@
 #!/usr/bin/env node
-// Rule 18 while a slider is dragged, in the ways that players have tried.
+// Rule 18 while the replay's slider is dragged.
 import { withBrowser } from "./support/browser.mjs"
-import { checkDrag, toAndFro } from "./support/dragging.mjs"
+import { checkDrag, checkPart, thumb, toAndFro } from "./support/flashing_drag.mjs"
 import { inOrder, lab, scrollTo, sliderAt, sliders } from "./support/play.mjs"
 import { report } from "./support/report.mjs"
 
-const size = [1536, 960]
+const { replay } = sliders
 
-async function dragSpeed(open) {
-  const tab = await open("/", size, { zoom: 4 })
-  await inOrder(lab(23, 3, 6, 17), scrollTo(sliderAt(sliders.speed), "end"))(tab)
-  const path = (seconds) => 23 + 15 * seconds
-  await checkDrag(tab, size, { name: "the speed, from 23 to 53", slider: sliders.speed, path, seconds: 2, framesASecond: 30 })
-  await tab.close()
-}
+const scenes = [
+  { part: "the replay's slider", ...thumb(replay, 0, 3e5) },
+  { part: "a spiral", at: ".dial", textSize: 16, slider: replay, path: toAndFro(0, 1e6, 10) },
+]
 
 async function sweepReplay(open, zoom) {
+  const size = [1536, 960]
   const tab = await open("/", size, { zoom })
-  await inOrder(lab(60, 6, 3, 3), scrollTo(sliderAt(sliders.replay), "start"))(tab)
+  await inOrder(lab(60, 6, 3, 3), scrollTo(sliderAt(replay), "start"))(tab)
   const name = `the replay, to and fro at ${100 * zoom}% zoom`
-  await checkDrag(tab, size, { name, slider: sliders.replay, path: toAndFro(0, 1e6, 4), framesASecond: 32 })
+  await checkDrag(tab, size, { name, slider: replay, path: toAndFro(0, 1e6, 4), framesASecond: 32 })
 
-  await tab.slide(sliders.replay, 1e6)
+  await tab.slide(replay, 1e6)
   for (let count = 0; count < 15; count++) await tab.nextFrame(1000 / 60)
   const turns = await tab.run(() => [...document.querySelectorAll(".trail")].map(
     (trail) => Math.round(trail.getTotalLength() / (2 * Math.PI * 124.5)))) // That's the spiral's average radius.
@@ -30,6 +28,6 @@ async function sweepReplay(open, zoom) {
 }
 
 await withBrowser(process.env.SITE, async (open) => {
-  await dragSpeed(open)
+  for (const scene of scenes) await checkPart(open, scene)
   for (const zoom of [1, 2, 3, 4]) await sweepReplay(open, zoom)
 })

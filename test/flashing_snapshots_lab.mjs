@@ -1,9 +1,9 @@
 #!/usr/bin/env node
-// Rule 18, as Chromium paints it: snapshots replace each other without any bright flashing. The
-// page repeats each second, so this films one second of each scene, and measures its pixels.
+// Rule 18 for snapshots, in Learn and the lab at 100% zoom. The page repeats each second, so this
+// films one second of each scene, and measures its pixels.
 import { withBrowser } from "./support/browser.mjs"
+import { checkSnapshots, phone } from "./support/flashing_snapshots.mjs"
 import { lab } from "./support/play.mjs"
-import { check, phone } from "./support/steadiness.mjs"
 
 const addStyle = (css) => (tab) => tab.run((css) => {
   document.head.append(Object.assign(document.createElement("style"), { textContent: css }))
@@ -21,8 +21,6 @@ const scenes = [
   { name: "the same, with the browser's text set to large", textSize: 20, setUp: lab(22, 6, 20, 19) },
   { name: "two busy screens side by side", size: [480, 700], setUp: lab(22, 6, 20, 20) },
   { name: "a picture that goes both ways, and a still one", setUp: lab(5, 6, 20, 3) },
-  { name: "a puzzle on a phone", address: "/?puzzle=6-8", size: phone },
-  { name: "a wrong answer's rings", address: "/?puzzle=5-8", setUp: (tab) => tab.click("9 turns a second") },
   { name: "a paused page", size: phone, setUp: pause, isPaused: true },
   {
     name: "screens that are made to blink",
@@ -40,5 +38,5 @@ const scenes = [
 ]
 
 await withBrowser(process.env.SITE, async (open) => {
-  for (const scene of scenes) await check(open, scene)
+  for (const scene of scenes) await checkSnapshots(open, scene)
 })

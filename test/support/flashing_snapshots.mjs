@@ -1,10 +1,11 @@
-// Films one second of a scene, and measures its pixels against rule 18.
+// Films one second of a scene that plays by itself, and measures its pixels against rule 18.
 import { film, findScreens, pixelsOf } from "./film.mjs"
 import { densestShare, flashingPixels, mostFlashing } from "./light.mjs"
 import { report } from "./report.mjs"
 
 const framesASecond = 60
-export const desktop = [1280, 800], phone = [390, 800]
+const desktop = [1280, 800]
+export const phone = [390, 800]
 
 // How far a screen's average brightness may swing. A ring adds no light where it slips over a
 // marking, so a screen that has rings is allowed more.
@@ -35,7 +36,7 @@ function* measure(frames, screens, size, isPaused) {
   }
 }
 
-export async function check(open, { name, address = "/", size = desktop, textSize, setUp, isPaused, expected = [] }) {
+export async function checkSnapshots(open, { name, address = "/", size = desktop, textSize, setUp, isPaused, expected = [] }) {
   const tab = await open(address, size, { textSize })
   await setUp?.(tab)
   const screens = await tab.run(findScreens)
