@@ -12,13 +12,6 @@ pub fn microseconds_between(earlier: F64, later: F64) -> Int {
   ((later - earlier) * 1000.0).round().to_int_clamped(0, shutter.second / 10)
 }
 
-// Something that changes only after each of these can't flash, which takes more than six changes in
-// a second. It goes by the frames' own times, since those are what she sees.
-pub fn wait_out_a_flash() {
-  start = await Window.next_frame()
-  while await Window.next_frame() - start < 200.0 {}
-}
-
 task run_clock {
   run while not @is_paused
 

@@ -1,84 +1,18 @@
 // The slow replay, which fills in the turns between two snapshots. Given a guess, it runs that
 // speed beside the real one.
 import icons { Icon }
+import ./damper { turn_damper }
 import ./dial { Dial }
 import ./motion { Disc, Rate, Speed }
-import ./playback
+import ./playhead { playhead }
 import ./scene { Camera, Scene }
 import ./steady { Steady }
 import ./sweep { Share }
 import ./wording
 
-// A replay that's held was stopped by the page's Pause, and goes on at Resume.
-type Transport = running | held | stopped
-
 pub view Replay(scene: Scene, guess: Speed? = none) {
-  var position: Share = 0
-  var transport = Transport.stopped
-  live is_running = @transport == :running
-
-  // The way that she's dragging the discs, and the moment that they wait at until they may turn
-  // round.
-  var is_rewinding = false
-  var waiting_at: Share? = none
-  live drawn = @waiting_at else @position
-
-  // On a paused page, a new replay shows its last frame, which has the whole story.
-  task start_over {
-    restart on scene, guess
-
-    @waiting_at = none
-    @position = if playback.is_paused { sweep.whole } else { 0 }
-    @transport = if playback.is_paused { :stopped } else { :running }
-  }
-
-  task follow_the_page {
-    restart on playback.is_paused
-
-    if playback.is_paused and @is_running { @transport = :held }
-    if not playback.is_paused and @transport == :held { @transport = :running }
-  }
-
-  task roll {
-    run while @is_running
-
-    var last_frame = await Window.next_frame()
-    while @position < sweep.whole {
-      frame = await Window.next_frame()
-      microseconds = playback.microseconds_between(last_frame, frame)
-      @position = sweep.advance(scene, guess, @position, microseconds)
-      last_frame = frame
-    }
-
-    @transport = :stopped
-  }
-
-  fn toggle() {
-    @waiting_at = none
-    if @position == sweep.whole { @position = 0 }
-    @transport = if @is_running { :stopped } else { :running }
-  }
-
-  fn scrub(to: Int) {
-    from = @drawn
-    @transport = :stopped
-    @position = to.clamp(0, sweep.whole)
-    is_turning = if @is_rewinding { @position > from } else { @position < from }
-    @waiting_at = if is_turning { from } else { none }
-    if is_turning { turn_round() }
-  }
-
-  // A spiral that only grows, or only shrinks, can't flash. So the discs follow a drag at once, but
-  // turn round only so often.
-  action turn_round() {
-    skip if running
-
-    while @waiting_at is not none {
-      @waiting_at = none
-      @is_rewinding = not @is_rewinding
-      await playback.wait_out_a_flash()
-    }
-  }
+  live head = playhead(scene, guess)
+  live discs = turn_damper(@head)
 
   <section id="replay" class="replay panel" aria-label="Slow replay">
     <header>
@@ -92,18 +26,18 @@ pub view Replay(scene: Scene, guess: Speed? = none) {
         min="0"
         max={sweep.whole}
         step={sweep.whole / 100}
-        value={@position}
-        on.input={scrub(value)}
+        value={@head.position}
+        on.input={@discs.drag_to(value.clamp(0, sweep.whole))}
       />
-      <button class="small" on.click={toggle()}>
-        <Icon name={if @is_running { icons.square } else { icons.play }}/>
+      <button class="small" on.click={@head.toggle()}>
+        <Icon name={if @head.is_running { icons.square } else { icons.play }}/>
         <Steady longest={["Stop replay", "Play replay"]}>
-          if @is_running { "Stop replay" } else { "Play replay" }
+          if @head.is_running { "Stop replay" } else { "Play replay" }
         </Steady>
       </button>
     </header>
     for camera in Camera.all {
-      <CameraReplay scene={scene} guess={guess} camera={camera} position={@drawn}/>
+      <CameraReplay scene={scene} guess={guess} camera={camera} position={@discs.moment}/>
     }
     <p class="legend">
       "The spiral follows one marking all the way. Dashes show the snapshot before, "

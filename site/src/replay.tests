@@ -160,3 +160,16 @@ test "however she drags, the discs seldom turn round, and end at the moment that
   wait(250ms)
   expect degrees(tab, ".replay .camera-a .pattern").round() == 36.0 * F64(tenths)
 }
+
+test "discs that are waiting to turn round go on at once if the replay plays or starts over" {
+  tab = open_lab(4, 1, 4, 16)
+  for tenths in [5, 2, 6] { tab.type("Moment in the replay", "{100_000 * tenths}") }
+  expect degrees(tab, ".replay .camera-a .pattern") == 72.0
+  if each(true, false) {
+    tab.click("Play replay")
+    expect degrees(tab, ".replay .camera-a .pattern") == 216.0
+  } else {
+    tab.type("Turns a second", "5")
+    expect degrees(tab, ".replay .camera-a .pattern") == 0.0
+  }
+}
