@@ -44,7 +44,9 @@ pub view Monitor(scene: Scene, camera: Camera, guess: Speed?, has_meter: Bool) {
       if has_meter {
         <WayIcon way={@look.way()}/>
         <p>
-          <span><Steady longest={wording.seemings}>{wording.seeming(@look.way())}</Steady></span>
+          <span>
+            <Steady longest={wording.longest_seemings}>{wording.seeming(@look.way())}</Steady>
+          </span>
           <b><Steady longest={wording.longest_readings}>{wording.reading(@look)}</Steady></b>
         </p>
       } else {

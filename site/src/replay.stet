@@ -18,7 +18,9 @@ pub view Replay(scene: Scene, guess: Speed? = none) {
     <header>
       <h2>"Between two snapshots"</h2>
       <p class="slowdown">
-        <Steady longest={["00 times slower"]}>"{sweep.slowdown(scene, guess)} times slower"</Steady>
+        <Steady longest={wording.longest_slowdowns}>
+          {wording.slowdown(sweep.slowdown(scene, guess))}
+        </Steady>
       </p>
       <input
         type="range"
@@ -31,8 +33,8 @@ pub view Replay(scene: Scene, guess: Speed? = none) {
       />
       <button class="small" on.click={@head.toggle()}>
         <Icon name={if @head.is_running { icons.square } else { icons.play }}/>
-        <Steady longest={["Stop replay", "Play replay"]}>
-          if @head.is_running { "Stop replay" } else { "Play replay" }
+        <Steady longest={wording.longest_replay_buttons}>
+          {wording.replay_button(@head.is_running)}
         </Steady>
       </button>
     </header>
@@ -72,12 +74,17 @@ view CameraReplay(scene: Scene, guess: Speed?, camera: Camera, position: Share) 
       }
     </h3>
     <figure class="real">
-      <Journey title="Real speed {scene.disc.speed}" disc={scene.disc} rate={@rate} share={@share}/>
+      <Journey
+        title={wording.real_speed(scene.disc.speed)}
+        disc={scene.disc}
+        rate={@rate}
+        share={@share}
+      />
     </figure>
     if guess is some(speed) {
       <figure class="guess">
         <Journey
-          title="If it were {speed}"
+          title={wording.other_speed(speed)}
           disc={scene.at_speed(speed).disc}
           rate={@rate}
           share={@share}
@@ -90,12 +97,10 @@ view CameraReplay(scene: Scene, guess: Speed?, camera: Camera, position: Share) 
 view Journey(title: Str, disc: Disc, rate: Rate, share: Share) {
   <Dial disc={disc} rate={rate} share={share}/>
   <figcaption>
-    <b><Steady longest={["Real speed 00"]}>{title}</Steady></b>
-    <Steady longest={["Makes 00 and 00/00 turns", "Makes 00/00 of a turn"]}>
-      "Makes {wording.turns_between(disc, rate)}"
-    </Steady>
-    <Steady longest={wording.seemings}>{wording.seeming(disc.look(rate).way())}</Steady>
-    <Steady longest={["000 − 000 × 00 = +0", "000 − 00 × 00 = 00, a tie"]}>
+    <b><Steady longest={wording.longest_speeds}>{title}</Steady></b>
+    <Steady longest={wording.longest_journeys}>{wording.journey(disc, rate)}</Steady>
+    <Steady longest={wording.longest_seemings}>{wording.seeming(disc.look(rate).way())}</Steady>
+    <Steady longest={wording.longest_workings}>
       <span class="working">{wording.working(disc, rate)}</span>
     </Steady>
   </figcaption>

@@ -2,6 +2,7 @@
 import ./motion { Rate, Speed }
 import ./scene { Camera, Scene }
 import ./steady { Steady }
+import ./wording
 
 // A row has its camera's name above its bars, which are tall enough to label in the largest text.
 const row_height = 100
@@ -12,6 +13,8 @@ const tallest_bar = 32
 data Span { bottom: Speed, top: Speed }
 
 fn Span.size(self) -> Int { @top - @bottom + 1 }
+
+fn Span.speeds(self) -> List<Speed> { List.filled_by(@size(), index => Speed(@bottom + index)) }
 
 // The chart has no viewBox, and places things across by percentages, so its text never shrinks.
 fn across(place: F64, span: Span) -> Text { "{(100.0 * place / F64(span.size())).to_fixed(2)}%" }
@@ -25,19 +28,13 @@ fn is_tight(labeled: [Speed], span: Span) -> Bool {
   span.size() > 40 and labeled.any(speed => labeled.any(other => other == speed + 1))
 }
 
-fn fitting_speeds(scene: Scene, camera: Camera, span: Span) -> Text {
-  var speeds = List<Text>()
-  for speed in span.bottom..=span.top {
-    if scene.fits(speed, camera) { speeds.push("{speed}") }
-  }
-
-  speeds.join(", ")
+fn fitting_list(scene: Scene, camera: Camera, span: Span) -> Text {
+  wording.fitting(camera, span.speeds().filter(speed => scene.fits(speed, camera)))
 }
 
 // What's written under the chart if every speed fits.
 fn longest_lists(cameras: [Camera], span: Span) -> Text {
-  speeds = List.filled_by(span.size(), index => "{span.bottom + index}").join(", ")
-  cameras.map(camera => "Camera {camera.letter} fits {speeds}").join("\n")
+  cameras.map(camera => wording.fitting(camera, span.speeds())).join("\n")
 }
 
 pub view SpeedMap(
@@ -86,9 +83,7 @@ pub view SpeedMap(
     <p class="lists">
       <Steady longest={[longest_lists(cameras, @span)]}>
         for camera in cameras {
-          <span class="fitting camera-{camera.name}">
-            "Camera {camera.letter} fits {fitting_speeds(scene, camera, @span)}"
-          </span>
+          <span class="fitting camera-{camera.name}">{fitting_list(scene, camera, @span)}</span>
         }
       </Steady>
     </p>

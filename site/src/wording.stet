@@ -1,6 +1,8 @@
-// The page's numbers and looks, put into words.
+// The page's numbers and looks, put into words. Words that change under her hand have their longest
+// forms beside them, for Steady to keep room for. There, all digits are equally wide.
 import ./motion { Disc, Look, Rate, Speed, Way }
 import ./puzzle { Puzzle }
+import ./scene { Camera }
 import ./verdict { Evidence }
 
 pub table seeming(way: Way) -> Str {
@@ -10,7 +12,7 @@ pub table seeming(way: Way) -> Str {
   :flipping => "Seems to go both ways"
 }
 
-pub const seemings: List<Text> = Way.all.map(way => copy seeming(way))
+pub const longest_seemings: List<Text> = Way.all.map(way => copy seeming(way))
 
 // What a camera's meter reads.
 pub fn reading(look: Look) -> Text {
@@ -66,6 +68,29 @@ pub fn markings_a_second(count: Int) -> Text { "{count.with_noun("marking", "mar
 
 pub fn turns_a_second(count: Int) -> Text { "{count.with_noun("turn", "turns")} a second" }
 
+// What's written under the map for one camera.
+pub fn fitting(camera: Camera, speeds: [Speed]) -> Text {
+  "Camera {camera.letter} fits {speeds.map(speed => "{speed}").join(", ")}"
+}
+
+pub fn slowdown(times: Int) -> Text { "{times} times slower" }
+
+pub const longest_slowdowns: List<Text> = ["00 times slower"]
+
+pub table replay_button(is_running: Bool) -> Str {
+  true  => "Stop replay"
+  false => "Play replay"
+}
+
+pub const longest_replay_buttons: List<Text> = [replay_button(true), replay_button(false)]
+
+pub fn real_speed(speed: Speed) -> Text { "Real speed {speed}" }
+
+pub fn other_speed(speed: Speed) -> Text { "If it were {speed}" }
+
+// The lab has no other speed.
+pub const longest_speeds: List<Text> = ["Real speed 00"]
+
 // How far the disc really turns between two snapshots, as in "2 and 3/10 turns".
 pub fn turns_between(disc: Disc, rate: Rate) -> Text {
   (whole, rest) = (disc.speed / rate, disc.speed % rate)
@@ -74,6 +99,10 @@ pub fn turns_between(disc: Disc, rate: Rate) -> Text {
   fraction = "{rest / divisor}/{rate / divisor}"
   if whole == 0 { "{fraction} of a turn" } else { "{whole} and {fraction} turns" }
 }
+
+pub fn journey(disc: Disc, rate: Rate) -> Text { "Makes {turns_between(disc, rate)}" }
+
+pub const longest_journeys: List<Text> = ["Makes 00 and 00/00 turns", "Makes 00/00 of a turn"]
 
 // The sum that leads from the markings that really pass to those that seem to.
 pub fn working(disc: Disc, rate: Rate) -> Text {
@@ -87,6 +116,8 @@ pub fn working(disc: Disc, rate: Rate) -> Text {
 
   "{disc.passes()} − {(disc.passes() - drift) / rate} × {rate} = {left_over}"
 }
+
+pub const longest_workings: List<Text> = ["000 − 000 × 00 = +0", "000 − 00 × 00 = 00, a tie"]
 
 expect turns_between(Disc { markings: 3, speed: 22 }, 8) == "2 and 3/4 turns"
 expect turns_between(Disc { markings: 3, speed: 5 }, 6) == "5/6 of a turn"
