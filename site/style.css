@@ -59,6 +59,12 @@ main > .alert { margin-bottom: 0.75rem }
 .steps { display: flex; gap: 0.3rem; align-items: center }
 .steps > span { margin-inline-end: auto; color: var(--muted-foreground); font-size: 0.8rem }
 .steps button { flex: 0 1 2.25rem; min-width: 0; padding: 0 }
+
+/* A grid of numbers to press, under a label. Each screen sets its own --pad-columns. */
+.pad { display: grid; grid-template-columns: repeat(var(--pad-columns), minmax(0, 1fr)); gap: 0.4rem }
+.pad > span { grid-column: 1 / -1; color: var(--muted-foreground); font-size: 0.8rem }
+.pad button { height: 2.75rem; min-width: 0; padding: 0; font-size: 1.15rem }
+
 :is(.steps, .pad) button { border: 1px solid var(--line); background: var(--well); box-shadow: none }
 :is(.steps, .pad) button:hover { border-color: var(--ice) }
 :is(.steps, .pad) button[aria-pressed="true"] { border-color: var(--ice); background: #1c4262; color: #fff }

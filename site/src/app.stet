@@ -107,7 +107,6 @@ task recover_from_a_kill {
 fn start_playing() {
   saved_progress.finish_lessons()
   @mode = :play
-  Window.scroll_into_view("stage")
 }
 
 view Page() {

@@ -1,6 +1,4 @@
-.pad { display: grid; grid-template-columns: repeat(5, minmax(0, 1fr)); gap: 0.4rem }
-.pad > span { grid-column: 1 / -1; color: var(--muted-foreground); font-size: 0.8rem }
-.pad button { height: 2.75rem; min-width: 0; padding: 0; font-size: 1.15rem }
+.pad { --pad-columns: 5 }
 .pad .filmed { border-color: var(--tint); color: var(--tint) }
 
 .clues { display: grid; gap: 0.15rem; margin: 0; padding: 0; list-style: none }

@@ -1,10 +1,11 @@
 // The detective's screen.
 import ./casebook
 import ./clues { Clues, RateDial, Suspects }
-import ./finding { AnswerForm, Finding, NextButton }
+import ./finding { AnswerForm, Finding }
 import ./lineup
+import ./method { DetectiveMethod }
 import ./motion
-import ./question { Method }
+import ./next_button { NextButton }
 import ./replay { Replay, WatchButton }
 import ./scene { Camera, Scene }
 import ./score { ProofTally }
@@ -49,7 +50,7 @@ pub view Detective() {
       <AnswerForm/>
     } else {
       <WatchButton on.restart={casebook.restart_replay()}/>
-      <NextButton/>
+      <NextButton on.next={casebook.move_on()}>"Next mystery"</NextButton>
     }
     <ProofTally/>
   </section>
@@ -57,7 +58,7 @@ pub view Detective() {
     if casebook.debrief is some(debrief) {
       <Reconstruction debrief={debrief}/>
     } else {
-      <Method is_for_detective={true}/>
+      <DetectiveMethod/>
     }
   </div>
 }

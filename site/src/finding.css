@@ -4,5 +4,4 @@ input, form button { height: 2.75rem }
 form p { color: var(--wrong) }
 
 .lucky { --tone: var(--gold) }
-.sure, .note { margin-top: 0.6rem }
-.note { color: var(--muted-foreground); font-size: 0.8rem }
+.sure { margin-block: 0.6rem }

@@ -1,7 +1,7 @@
 // A detective's answer: the field that takes it, and the verdict on it.
-import icons { Icon }
 import ./casebook
 import ./inquiry
+import ./rings_note { RingsNote }
 import ./verdict { Debrief }
 import ./wording
 
@@ -9,10 +9,10 @@ import ./wording
 var typed = ""
 var is_refused = false
 
-live mystery_code = casebook.attempt.code()
+live shown_code = casebook.attempt.code()
 
 task start_afresh {
-  restart on @mystery_code
+  restart on @shown_code
 
   @typed = ""
   @is_refused = false
@@ -66,21 +66,5 @@ pub view Finding(debrief: Debrief) {
       "You didn't film at {rate_b}, but camera B now shows it."
     }
   </p>
-  <p class="note">
-    "The rings on the screens show where the markings would be at "
-    "{wording.turns_a_second(debrief.rival)}."
-  </p>
-}
-
-pub view NextButton() {
-  <button
-    class="primary"
-    on.click={
-      casebook.move_on()
-      Window.scroll_into_view("stage")
-    }
-  >
-    "Next mystery"
-    <Icon name={icons.arrow_right}/>
-  </button>
+  <RingsNote speed={debrief.rival}/>
 }

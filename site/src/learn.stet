@@ -1,7 +1,7 @@
 // The lessons' screen.
-import icons { Icon }
 import ./lessons { Lesson }
 import ./motion { Speed }
+import ./next_button { NextButton }
 import ./replay { Replay }
 import ./scene { Camera }
 import ./speed_map { SpeedMap }
@@ -17,7 +17,6 @@ live speeds: List<Speed> = List.filled_by(@lesson.top, index => Speed(index + 1)
 fn open(chosen: Lesson) {
   @lesson = chosen
   @speed = lessons.starting_speed
-  Window.scroll_into_view("stage")
 }
 
 pub view Learn(on.finish) {
@@ -29,7 +28,10 @@ pub view Learn(on.finish) {
         <button
           aria-label="Lesson {step.number()}"
           aria-pressed={step == @lesson}
-          on.click={open(step)}
+          on.click={
+            open(step)
+            Window.scroll_into_view("stage")
+          }
         >
           "{step.number()}"
         </button>
@@ -47,13 +49,9 @@ pub view Learn(on.finish) {
       }
     </div>
     if @is_solved {
-      <button
-        class="primary"
-        on.click={if @lesson.next() is some(next) { open(next) } else { on.finish() }}
-      >
+      <NextButton on.next={if @lesson.next() is some(next) { open(next) } else { on.finish() }}>
         if @lesson.next() is none { "On to the puzzles" } else { "Next lesson" }
-        <Icon name={icons.arrow_right}/>
-      </button>
+      </NextButton>
     }
   </section>
   <div class="below">

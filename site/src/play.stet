@@ -1,7 +1,8 @@
 // The puzzles' screen.
-import icons { Icon }
 import ./game
-import ./question { Method, Question }
+import ./method { PuzzleMethod }
+import ./next_button { NextButton }
+import ./question { Question }
 import ./replay { Replay, WatchButton }
 import ./review { Review }
 import ./scene { Camera }
@@ -36,7 +37,13 @@ pub view Play() {
     if @is_over {
       <Review/>
       <WatchButton on.restart={game.restart_replay()}/>
-      <NextButton/>
+      <NextButton on.next={game.deal(game.next_level)}>
+        if game.next_level == game.level {
+          "Next puzzle"
+        } else {
+          "On to level {game.next_level.number()}"
+        }
+      </NextButton>
     } else {
       <Question/>
     }
@@ -48,26 +55,9 @@ pub view Play() {
       <PuzzleMap cameras={Camera.all}/>
     } else {
       if game.attempt.has_hint { <PuzzleMap cameras={[Camera.a]}/> }
-      <Method/>
+      <PuzzleMethod/>
     }
   </div>
-}
-
-view NextButton() {
-  <button
-    class="primary"
-    on.click={
-      game.deal(game.next_level)
-      Window.scroll_into_view("stage")
-    }
-  >
-    if game.next_level == game.level {
-      "Next puzzle"
-    } else {
-      "On to level {game.next_level.number()}"
-    }
-    <Icon name={icons.arrow_right}/>
-  </button>
 }
 
 view Verdict(pick: Int) {

@@ -1,4 +1,3 @@
 .choice span { font-size: 0.85rem; line-height: 1.3; white-space: normal }
 .choice:is(.right, .wrong) { border-color: var(--tone) }
 .choice:is(.right, .wrong) b { color: var(--tone) }
-.note { color: var(--muted-foreground); font-size: 0.8rem }

@@ -1,19 +1,14 @@
 // A puzzle after it's answered: why each wrong choice would have looked different.
 import ./game
 import ./motion { Speed }
+import ./rings_note { RingsNote }
 import ./wording
 
 pub view Review() {
   <ul class="choices">
     for speed in game.attempt.puzzle.choices { <Reason speed={speed}/> }
   </ul>
-  <p class="note">
-    if game.compared is some(speed) {
-      "The rings on the screens show where the markings would be at "
-      "{wording.turns_a_second(speed)}. "
-    }
-    "Pick a wrong speed to replay it beside the real one."
-  </p>
+  <RingsNote speed={game.compared} advice="Pick a wrong speed to replay it beside the real one."/>
 }
 
 view Reason(speed: Speed) {

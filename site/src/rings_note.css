@@ -1,0 +1,1 @@
+.note { color: var(--muted-foreground); font-size: 0.8rem }
