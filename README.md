@@ -170,7 +170,7 @@ The page is all in site/src, and the scripts that film and measure it are in tes
 |-|-|
 | Rules, with no vars or views | motion, scene, shutter, sweep, puzzle, levels, ticket, round, lineup, mystery, mystery_code, verdict, inquiry, progress, lessons, wording |
 | State | playback, playhead, damper, game, casebook, store, saved_progress, kept_mystery, backup |
-| Drawings | plate, monitor, rig, stage, dial, replay, speed_map |
+| Drawings | plate, monitor, rig, stage, replay, replay_disc, speed_map |
 | Screens and their parts | app, learn, play, question, method, review, detective, clues, finding, score, share, next_button, rings_note, lab, slider, steady |
 
 A new scene for rule 18 goes in the script that's named for it. Each is kept under a minute.

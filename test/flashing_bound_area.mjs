@@ -20,7 +20,7 @@ const scenes = [
     },
   },
   {
-    name: "a wrong answer, with its rings and four dials",
+    name: "a wrong answer, with its rings and four discs in the replay",
     address: "/?puzzle=5-8",
     count: 6,
     setUp: (tab) => tab.click("9 turns a second"),

@@ -17,8 +17,8 @@ const scenes = [
   { name: "a screen with rings", drawing: ".screen", address: "/?puzzle=5-8", setUp: answer },
   { name: "its rings alone", drawing: ".screen", parts: ".rings", address: "/?puzzle=5-8", setUp: answer },
   { name: "the lab's filmstrip, which a slider can turn", drawing: ".filmstrip svg", setUp: lab(22, 6, 20, 19) },
-  { name: "the replay", drawing: ".real .dial", setUp: lab(22, 6, 20, 19) },
-  { name: "a wrong speed's replay", drawing: ".guess .dial", address: "/?puzzle=5-8", setUp: answer },
+  { name: "the replay", drawing: ".real .replay-disc", setUp: lab(22, 6, 20, 19) },
+  { name: "a wrong speed's replay", drawing: ".guess .replay-disc", address: "/?puzzle=5-8", setUp: answer },
   ...[1, 2, 3, 4, 5, 6].map((speed) => ({
     name: `the real disc at speed ${speed}`,
     drawing: ".rig",

@@ -15,7 +15,7 @@ const scenes = [
   { part: "a meter", at: ".meter", zoom: 2, setting: [1, 1, 4, 4], slider: speed, path: toAndFro(1, 60, 0.3) },
   { part: "the speed's slider", ...thumb(speed, 42, 60) },
   { part: "the speed's slider, in forced colors", ...thumb(speed, 42, 60), forcedColors: "light" },
-  { part: "a paused spiral", at: ".dial", textSize: 16, isPaused: true, slider: rateA, path: toAndFro(3, 20, 4) },
+  { part: "a paused spiral", at: ".replay-disc", textSize: 16, isPaused: true, slider: rateA, path: toAndFro(3, 20, 4) },
   { part: "a caption", at: "figcaption", setting: [1, 6, 19, 17], slider: speed, path: toAndFro(1, 60, 0.5) },
   { part: "the map", at: ".speed-map svg", setting: [23, 1, 7, 7], slider: markings, path: toAndFro(1, 6, 4) },
   { part: "the map's lists", at: ".fitting", setting: [1, 1, 3, 4], slider: speed, path: toAndFro(1, 60, 0.3) },

@@ -9,7 +9,7 @@ const { replay } = sliders
 
 const scenes = [
   { part: "the replay's slider", ...thumb(replay, 0, 3e5) },
-  { part: "a spiral", at: ".dial", textSize: 16, slider: replay, path: toAndFro(0, 1e6, 10) },
+  { part: "a spiral", at: ".replay-disc", textSize: 16, slider: replay, path: toAndFro(0, 1e6, 10) },
 ]
 
 async function sweepReplay(open, zoom) {

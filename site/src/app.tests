@@ -134,7 +134,11 @@ test "as it's laid out, a quarter turn forward takes the marking to three o'cloc
   wait(270ms)
   tab.type("Moment in the replay", "1000000")
   for drawing in [
-    ".rig", ".camera-a .screen", ".camera-b .screen", ".camera-a .dial", ".camera-b .dial",
+    ".rig",
+    ".camera-a .screen",
+    ".camera-b .screen",
+    ".camera-a .replay-disc",
+    ".camera-b .replay-disc",
   ] {
     expect hour_of_marking(tab, drawing) == 3
   }

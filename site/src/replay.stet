@@ -2,9 +2,9 @@
 // speed beside the real one.
 import icons { Icon }
 import ./damper { turn_damper }
-import ./dial { Dial }
 import ./motion { Disc, Rate, Speed }
 import ./playhead { playhead }
+import ./replay_disc { ReplayDisc }
 import ./scene { Camera, Scene }
 import ./steady { Steady }
 import ./sweep { Share }
@@ -95,7 +95,7 @@ view CameraReplay(scene: Scene, guess: Speed?, camera: Camera, position: Share) 
 }
 
 view Journey(title: Str, disc: Disc, rate: Rate, share: Share) {
-  <Dial disc={disc} rate={rate} share={share}/>
+  <ReplayDisc disc={disc} rate={rate} share={share}/>
   <figcaption>
     <b><Steady longest={wording.longest_speeds}>{title}</Steady></b>
     <Steady longest={wording.longest_journeys}>{wording.journey(disc, rate)}</Steady>

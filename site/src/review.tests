@@ -136,7 +136,7 @@ test "on a phone, Watch the replay shows it from its start, and Pause only holds
   expect tab.bounding_box(css(".replay")).y > 800.0 and tab.is_visible("Play replay")
 
   tab.click("Watch the replay")
-  expect tab.bounding_boxes(css(".dial")).all(dial => 0.0 <= dial.y <= 800.0 - dial.height)
+  expect tab.bounding_boxes(css(".replay-disc")).all(box => 0.0 <= box.y <= 800.0 - box.height)
   expect tab.texts(css(".replay .camera-a figcaption b")) == ["Real speed 35", "If it were 22"]
   expect tab.is_visible("Stop replay") and degrees(tab, ".camera-a .real .pattern") < 10.0
 

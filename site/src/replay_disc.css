@@ -1,4 +1,4 @@
-.dial { width: 100%; max-width: 184px }
+.replay-disc { width: 100%; max-width: 184px }
 .outline { fill: none; stroke: #7d8b96; stroke-width: 2; stroke-dasharray: 4 3 }
 .trail { fill: none; stroke: var(--tint); stroke-width: 2.5; stroke-linecap: round; stroke-linejoin: round }
 .tag { fill: var(--tint) }
@@ -8,5 +8,5 @@
 
 /* The spiral keeps its camera's color, so it keeps its dark ground too. */
 @media (forced-colors: active) {
-  .dial { forced-color-adjust: none; border-radius: 50%; background: var(--well) }
+  .replay-disc { forced-color-adjust: none; border-radius: 50%; background: var(--well) }
 }

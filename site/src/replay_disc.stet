@@ -10,13 +10,13 @@ const trail_room = 27.0
 const widest_winding = 9.0
 const arrow_radius = 92.0
 
-pub view Dial(disc: Disc, rate: Rate, share: Share) {
+pub view ReplayDisc(disc: Disc, rate: Rate, share: Share) {
   live turns = sweep.turns(disc, rate, share)
   live winding = min(widest_winding, trail_room / sweep.turns(disc, rate, sweep.whole))
   live seen_turns = F64(disc.drift(rate)) / F64(rate * disc.markings)
 
   <svg
-    class="dial"
+    class="replay-disc"
     viewBox="-145 -145 290 290"
     role="img"
     aria-label="The disc makes {wording.turns_between(disc, rate)}"
