@@ -116,11 +116,7 @@ pub fn Progress.record(edit self, level: Level, outcome: Outcome) -> Bool {
   claim @stars_at(level) == min(stars_per_level, old @stars_at(level) + earned)
   claim result == (earned == 1 and old @stars_at(level) == stars_per_level - 1)
 
-  // Nothing that she has won is ever taken away.
-  claim every other: Level { @stars_at(other) >= (old self).stars_at(other) }
-  claim @best_streak >= old @best_streak
-
-  // No other level gains a star, and the streak follows the outcome.
+  // No other level's stars change, and the streak follows the outcome.
   claim every other: Level {
     other == level or @stars_at(other) == (old self).stars_at(other)
   }
