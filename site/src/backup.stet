@@ -29,6 +29,8 @@ task keep_up {
 }
 
 fn write_file() {
+  claim before Storage.set(_, written, _) { written == "backups" }
+
   store.count_backup()
   @latest = stored()
   await store.write_backup(json.encode(@latest))

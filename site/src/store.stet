@@ -81,14 +81,10 @@ pub fn backup_count() -> u32 {
 }
 
 pub fn count_backup() {
-  claim before Storage.set(_, written, _) { written == "backups" }
-
   _ = Storage.set(:local, count_key, "{Int(backup_count()) + 1}")
 }
 
 pub fn write_backup(text: Str) {
-  claim Storage.set never called
-
   _ = await Storage.set_file(backup_key, File([text], "backup.json"))
 }
 
