@@ -1,25 +1,61 @@
 # How Fast Is It Spinning?
 
-A frosted disc spins above magnets, too fast to follow. Two cameras take snapshots of it at different rates, so its markings seem to creep, stand still or run backward, as wagon wheels do in films. Find the one speed that explains both.
+This page is a game about why wagon wheels seem to turn backward in films. A frosted disc spins above magnets, too fast to follow. Two cameras take snapshots of it at different rates, so its markings seem to creep, stand still or run backward. You find the one speed that explains both cameras, and a slow replay shows what happened between the snapshots.
 
-- **Learn** has four slow lessons, in which you set the speed yourself.
-- **Puzzles** has six levels of three stars each. Pick a speed, and cross out others as you go. A slow replay then fills in the turns between two snapshots, and runs any wrong choice beside the real speed, from the start each time that it's picked. "Watch the replay" brings it into view and starts it afresh. A hint shows what camera A allows. The last level has no meters. "Copy link" sends a puzzle to a friend.
-- **Detective** lets you choose camera B's rate. Camera A leaves five to nine suspects. Film at up to two of the dial's five rates, cross out suspects, and type the speed. The verdict is *proved*, *lucky* or *wrong*, and the replay runs the real speed beside a rival. The browser keeps how many you've proved, how many of those with one film, and the mystery that you haven't answered yet.
-- **Lab** lets you set the speed, the markings and both cameras.
+## Run it
+
+You need Stet, and Node 22.15 or later. Run this in the project's folder:
+
+    stet run --watch
+
+The page is then at http://127.0.0.1:8080, where it starts a new player on four slow lessons. Stet's pages are experimental, and this one has been tried only in Chromium.
+
+### One puzzle, worked through
+
+Open http://127.0.0.1:8080/?puzzle=4-77. The disc has 4 markings. Camera A takes 11 snapshots a second, and camera B takes 13. Both meters read "−3 markings a second", which means that the disc seems to go backward. The choices are 9, 13, 22, 24 and 35 turns a second.
+
+To try a speed, multiply it by the 4 markings, and take away the nearest multiple of a camera's rate. What's left is what that camera would read.
+
+| Speed | Camera A would read | Camera B would read |
+|-|-|-|
+| 9 | 36 − 3 × 11 = +3 | 36 − 3 × 13 = −3 |
+| 13 | 52 − 5 × 11 = −3 | 52 − 4 × 13 = 0 |
+| 22 | 88 − 8 × 11 = 0 | 88 − 7 × 13 = −3 |
+| 24 | 96 − 9 × 11 = −3 | 96 − 7 × 13 = +5 |
+| 35 | 140 − 13 × 11 = −3 | 140 − 11 × 13 = −3 |
+
+Only 35 gives −3 for both cameras. Pick it, and the page says "Yes, it's 35." It then explains each choice, and replays 35 beside 9. A puzzle from a link is only practice, so press "Next puzzle" to play for a star.
+
+## What's proved, and what's only tested
+
+The proofs are about the page's arithmetic and its records of play. These are the main things that they show.
+
+- The snapshots and the readings are calculated exactly from the disc's real motion.
+- Each puzzle is checked as it's made, so just one of its choices fits both cameras, and each wrong one fits one of them.
+- Each mystery in Detective is checked too, so one film can always settle it. Its verdict follows from the evidence.
+- One attempt is scored at most once, practice is never scored, and no scoring takes away a star.
+
+All that the page draws and says is only tested. So is that it doesn't flash, that a deal always finds a fair puzzle, that links last, and that your play outlasts reloads, other tabs and a killed browser. The page hasn't had a photosensitivity audit.
+
+That's all that you need to start. The rest of this file has the detail: [the four tabs](#the-four-tabs), [the rules](#the-rules-that-it-keeps), [the proofs](#the-proofs-in-detail), [the tests](#the-tests-in-detail), [the known limits](#known-limits) and [the code](#the-code).
+
+## The four tabs
+
+**Learn** has four slow lessons, in which you set the speed yourself.
+
+**Puzzles** has six levels of three stars each, and the last level has no meters. Pick a speed, and cross out others as you go. A hint shows what camera A allows. Any right answer earns a star, up to three for a level. One without a hint adds to your streak, and a wrong one ends it. The browser keeps both. "Copy link" sends a puzzle to a friend.
+
+**Detective** lets you choose camera B's rate. Camera A leaves five to nine suspects. Film at up to two of the dial's five rates, cross out suspects, and type the speed. The verdict is *proved*, *lucky* or *wrong*, and the replay runs the real speed beside a rival. The browser keeps how many you've proved, how many of those with one film, and the mystery that you haven't answered yet.
 
 Two mysteries to try have four markings, camera A at 9, and a dial of 8, 10, 12, 14 and 16. X, whose speed is 34, is at `/?mystery=pnrhjhcw`, and Y, whose speed is 52, is at `/?mystery=zhcxpgrv`. A linked mystery is practice. It outlasts a reload, with nothing filmed, until it's answered.
 
-The map shows what every speed would look like. Each row is labeled with its camera, 0, and the largest reading that it has each way. A tie has no sign, so it isn't one.
+**Lab** lets you set the speed, the markings and both cameras.
 
-In Puzzles, any right answer earns a star, up to three for a level. One without a hint adds to your streak, and a wrong one ends it. The browser keeps both. A puzzle that's opened from a link is practice, and changes neither. Pause stops the motion, and the page starts paused if your device asks for reduced motion. Each camera's filmstrip is enough to play from then. Resume carries on a replay that Pause stopped, but not one that had ended, or that you had stopped or dragged.
+The tabs share three things:
 
-It's written in Stet, whose pages are experimental. It has been tried only in Chromium. You need Node 22.15 or later.
-
-    stet run --watch      # serves it at http://127.0.0.1:8080
-    stet test             # runs the tests, some of them in Chromium
-    stet test --scripts   # also films and measures the built page, for flashing and fit
-    stet prove            # proves the claims
-    stet release          # writes the site to site/dist, to be served at the top of a site
+- **The replay** slowly fills in the turns between two snapshots. After a puzzle, it runs any wrong choice beside the real speed, from the start each time that it's picked. "Watch the replay" brings it into view and starts it afresh.
+- **The map** shows what every speed would look like. Each row is labeled with its camera, 0, and the largest reading that it has each way. A tie (rule 2) has no sign, so it isn't one.
+- **Pause** stops the motion, and the page starts paused if your device asks for reduced motion. Each camera's filmstrip is enough to play from then. Resume carries on a replay that Pause stopped, but not one that had ended, or that you had stopped or dragged.
 
 ## The rules that it keeps
 
@@ -45,15 +81,15 @@ It's written in Stet, whose pages are experimental. It has been tried only in Ch
 ### Links and practice
 
 11. **Links last.** A link that has been sent goes on opening the same puzzle. So the rows of the table of levels, and the deal, can't change, and a new level goes at the end. Every mystery that rules 5 and 6 allow has a lasting link too, which doesn't spell out its speed. A mangled link is ignored.
-12. **A link is practice.** A linked puzzle or mystery never changes the score. Every puzzle that the page deals counts, even after a mangled link, or once its own link has been copied. A linked mystery isn't kept, and hers waits meanwhile. "Next mystery" brings hers back, even if it's like the linked one, and so does a visit without the link.
+12. **A link is practice.** A linked puzzle or mystery never changes her stars, her streaks or her scores. Every puzzle that the page deals counts, even after a mangled link, or once its own link has been copied. A linked mystery isn't kept, and hers waits meanwhile. "Next mystery" brings hers back, even if it's like the linked one, and so does a visit without the link.
 
 ### What she wins
 
 13. **Scoring.** A puzzle is recorded once, and a mystery counts at most once. Only a proved verdict adds to Proved, and to With one film if she filmed once. A mystery leaves stars and streaks untouched.
-14. **She keeps her winnings.** Nothing on the page takes away a star, or lowers the best streak, Proved or With one film. Known limits has the ways that a browser can still lose them.
+14. **She keeps her winnings.** Nothing on the page takes away a star, or lowers the best streak, Proved or With one film.
     - **If her progress is damaged,** no star that can still be read is lost. It keeps each part that makes sense by itself: each level's stars, the streak, the best streak, the finished lessons, Proved and With one film. Any other part is taken as 0, or as not finished. A best streak below the streak is raised to it, and so is a Proved below With one film. Text that isn't a JSON object keeps nothing. If a part was dropped, and not merely absent, the page says so until it's reloaded.
     - **If the storage is full,** keeping a mystery never costs her a star, a streak or a score. It's saved apart from them, and gives up its room if they need it.
-    - **If the browser is killed,** that costs her nothing that she did two seconds before: finished lessons, stars, streaks, scores, or her mystery with its films and crosses. It's all back a moment after the page opens, which then goes to the tab and the level that it would have opened on. Her progress and her mystery come back from the same moment, so an answered one stays gone, and never counts twice.
+    - **If the browser is killed,** that costs her nothing that she did two seconds before: finished lessons, stars, streaks, scores, or her mystery with its films and crosses. It's all back a moment after the page opens, which then goes to the tab and the level that it would have opened on. Her progress and her mystery come back from the same moment, so an answered one stays gone, and never counts twice. Known limits has the exceptions.
 
 ### The kept mystery
 
@@ -71,9 +107,9 @@ It's written in Stet, whose pages are experimental. It has been tried only in Ch
 21. **Filmstrips.** In a window of 390 pixels or more, a filmstrip's frames are at least 44 pixels wide. Where five don't fit in a row, they wrap like words.
 22. **Forced colors.** In light or dark forced colors, all of the map's text has a contrast of at least 4.5 to 1, and the bars that fit are the boldest. The replay's discs keep a dark ground for their spirals.
 
-## What's proved
+## The proofs in detail
 
-The proofs are about the page's arithmetic and its records of play. What it draws and says, and how it reads a link from the address or a typed answer, are only tested. Rule 1's whole numbers are types.
+Rule 1's whole numbers are types. How the page reads a link from the address, or a typed answer, is only tested.
 
 **Motion**
 
@@ -107,7 +143,7 @@ These stop at whole numbers. Turning them into angles is only tested.
 - A mystery is practice just when it comes from a link. Only a proved verdict that isn't practice is scored, and at most once. (app.stet, casebook.stet, inquiry.stet)
 - Scoring it adds one to Proved, and to With one film if she filmed once, up to 4,294,967,295. It changes nothing else. (progress.stet)
 - An unanswered mystery that's written down reads back the same, with her films, the one that she's watching and her crosses. That rests on its link's code reading back, which is tested for every mystery. A linked or answered one is never written down. (inquiry.stet)
-- The page's code writes to the browser's storage only where it saves her progress, keeps the mystery, backs both up or puts the backup back. Keeping writes nothing but the mystery, and the only text that backing up writes is its own count. (app.stet, store.stet)
+- The page's code writes to the browser's storage only where it saves her progress, keeps the mystery, backs both up or puts the backup back. Keeping writes nothing but the mystery, and the only text that backing up writes is its own count. (app.stet, store.stet, backup.stet)
 
 **Where the proofs stop**
 
@@ -119,30 +155,45 @@ These stop at whole numbers. Turning them into angles is only tested.
 - Putting the backup back replaces her progress without any scoring. That it only brings back what a kill took is only tested.
 - The proofs of when the page scores and saves rest on Stet's model of a page, which is experimental.
 
-## What's only tested
+## The tests in detail
 
-- Rule 11 for puzzles. The tests record what 5,000 links to each level open, which takes in every scene that can be dealt, and the page itself opens a link to each level. (ticket.tests, share.tests)
-- That a deal always finds a puzzle, and that the answer has no favorite place in the list. All six million links were dealt once, by hand.
-- Rule 11 for mysteries. All 125,414 mysteries that the rules allow are made, and their codes are read back and recorded. A sample is tried with each letter changed, dropped, added or swapped. (mystery.tests, mystery_code.tests)
-- That a mystery's deal ends, and favors no suspect and no place on the dial, over 80,000 deals. (mystery.tests)
-- Rule 7 on the page itself: X and Y have the same markup and pixels through the same steps. (test/secret.mjs)
-- All that's drawn or written: the screens, meters, replay, chart and explanations are read back and compared with answers worked out by hand, and every sum that the replay can write is checked. One test checks that forward is clockwise once the styles have been applied, and another wins the whole game from the drawings alone. The icons and the ordinary colors have only been looked at.
-- Rule 14 for damaged progress, on 60 drawn mixes of sound, damaged and absent parts. (saved_progress.tests)
-- Rules 15 to 17 on the page, that her mystery waits behind a link (rule 12), and that a mystery counts once across reloads and tabs. That takes in tabs that have slept through a change, damaged notes, a full storage, and two tabs that are compared with a plain diary. (kept_mystery.tests, full_storage.tests, two_tabs.tests, finding.tests)
-- Rule 14 for a full storage, with Chromium's storage filled to its last character. (test/full_storage.mjs)
-- Rule 14 for a kill, by killing Chromium (test/killed.mjs), and by putting the stored text back to drawn moments in two tabs' play. That takes in what earlier versions saved, links, a damaged backup and a full storage. (backup.tests)
-- Rule 20, by a walk through the lessons, a puzzle of each level, mysteries with each verdict and the lab. (test/narrow.mjs)
-- Rule 19, for extreme and drawn settings, at 13 widths for each size of text, and zoomed. (test/steady_lab.mjs)
-- Rule 18 for drags. test/flashing_drag_lab.mjs films each part of the lab at 400% while a slider races, and test/flashing_drag_replay.mjs also films a sweep of the replay from 100% to 400%. Page tests count the changes in each second of a drag. (lab.tests, replay.tests)
-- Rule 22, by the pixels of each screen that has a map, in Chromium's two emulated themes. (test/forced_colors.mjs)
-- Rule 21, in windows up to 2,000 pixels wide and at each size of text, and the rings' thickness. (test/legible.mjs)
-- The controls, and saved progress: in two tabs, with the storage full, and as earlier versions saved it.
-- Rule 18 for snapshots. One test checks that no frame's markup is blank, faded or covered, and another fails at any new animation, transition or filter in the project's style sheets. test/flashing_snapshots_lab.mjs and test/flashing_snapshots_games.mjs film eleven scenes in Chromium, for a second each, and measure their pixels:
+What follows is tested, and not proved.
+
+**Deals and links**
+
+- A puzzle's deal always finds one, and the answer has no favorite place in the list. All six million links were dealt once, by hand.
+- A mystery's deal ends, and favors no suspect and no place on the dial, over 80,000 deals. (mystery.tests)
+- For rule 11, the tests record what 5,000 links to each level open, which takes in every scene that can be dealt, and the page itself opens a link to each level. (ticket.tests, share.tests)
+- All 125,414 mysteries that the rules allow are made, and their codes are read back and recorded. A sample is tried with each letter changed, dropped, added or swapped. (mystery.tests, mystery_code.tests)
+
+**What the page shows**
+
+- The controls are worked, and the screens, meters, replay, map and explanations are read back and compared with answers worked out by hand. Every sum that the replay can write is checked. One test checks that forward is clockwise once the styles have been applied, and another wins the whole game from the drawings alone. The icons and the ordinary colors have only been looked at.
+- For rule 7, X and Y have the same markup and pixels through the same steps. (test/secret.mjs)
+- If the browser won't copy a link, the page shows it until she dismisses it. (test/refused_copy.mjs)
+- Rule 19 is measured for extreme and drawn settings, at 13 widths for each size of text, and zoomed. (test/steady_lab.mjs)
+- Rule 20 is measured on a walk through the lessons, a puzzle of each level, mysteries with each verdict and the lab. (test/narrow.mjs)
+- Rule 21 is measured in windows up to 2,000 pixels wide and at each size of text, and so is the rings' thickness. (test/legible.mjs)
+- Rule 22 is measured by the pixels of each screen that has a map, in Chromium's two emulated themes. (test/forced_colors.mjs)
+
+**Saving**
+
+- Her progress is tried in two tabs, with the storage full, and as earlier versions saved it. (score.tests)
+- For rule 14, it's read from 60 drawn mixes of sound, damaged and absent parts, and saved with Chromium's storage filled to its last character. (saved_progress.tests, test/full_storage.mjs)
+- For the same rule, Chromium is killed, and the stored text is put back to drawn moments in two tabs' play. That takes in what earlier versions saved, links, a damaged backup and a full storage. (test/killed.mjs, backup.tests)
+- Rules 15 to 17 are tried on the page. So is that her mystery waits behind a link, and counts once across reloads and tabs. That takes in tabs that have slept through a change, damaged notes, a full storage, and two tabs that are compared with a plain diary. (kept_mystery.tests, two_tabs.tests, full_storage.tests, finding.tests)
+
+**Flashing (rule 18)**
+
+- One test checks that no frame's markup is blank, faded or covered, and another fails at any new animation, transition or filter in the project's style sheets. (app.tests)
+- Eleven scenes are filmed in Chromium, for a second each, and their pixels are measured. (test/flashing_snapshots_lab.mjs, test/flashing_snapshots_games.mjs)
   - A screen changes only when a snapshot comes, and nothing changes around its pattern. Nothing at all moves on a paused page.
   - A screen's average brightness swings by at most 1%, or 4% while a wrong speed's rings slip over the markings.
-  - At most a quarter of any 341 by 256 pixels flashes more than three times a second, which is the area that WCAG 2.3.1 allows. test/flashing_snapshots_zoomed.mjs measures that for the lab's busiest settings, from 100% to 400% zoom, and finds no pixel that flashes.
-
-  For the settings that aren't filmed, test/flashing_bound_brightness.mjs turns each kind of drawing through 11 angles at 400%, and checks that no pixel swings by a tenth of white. It leaves out the replay's one bright tag and its spiral, which take 1.5 seconds or more to come round unless they're dragged. As a second guard at 100%, test/flashing_bound_area.mjs measures every pixel that a turning marking or ring can reach, in windows from 360 to 2,000 pixels wide and at each of Chromium's five text sizes. That stays within the quarter. Nothing has been measured above 400%, and the page hasn't had a photosensitivity audit.
+  - At most a quarter of any 341 by 256 pixels flashes more than three times a second, which is the area that WCAG 2.3.1 allows.
+- The lab's busiest settings are filmed from 100% to 400% zoom, and no pixel flashes. Nothing has been measured above 400%. (test/flashing_snapshots_zoomed.mjs)
+- Each part of the lab is filmed at 400% while a slider races, and a sweep of the replay is filmed from 100% to 400%. Page tests count the changes in each second of a drag. (test/flashing_drag_lab.mjs, test/flashing_drag_replay.mjs, lab.tests, replay.tests)
+- For the settings that aren't filmed, each kind of drawing is turned through 11 angles at 400%, and no pixel swings by a tenth of white. That leaves out the replay's one bright tag and its spiral, which take 1.5 seconds or more to come round unless they're dragged. (test/flashing_bound_brightness.mjs)
+- As a second guard at 100%, every pixel that a turning marking or ring can reach is measured, in windows from 360 to 2,000 pixels wide and at each of Chromium's five text sizes. That stays within the quarter. (test/flashing_bound_area.mjs)
 
 ## Known limits
 
@@ -164,7 +215,12 @@ These stop at whole numbers. Turning them into angles is only tested.
 
 ## The code
 
-The page is all in site/src, and the scripts that film and measure it are in test/.
+    stet test             # runs the tests, some of them in Chromium
+    stet test --scripts   # also films and measures the built page, for flashing and fit
+    stet prove            # proves the claims
+    stet release          # writes the site to site/dist, to be served at the top of a site
+
+The page is all in site/src, and the scripts that film and measure it are in test/. The top of store.stet says what's stored, who writes it, and what gives way when the storage is full. The page tests share helpers.tests, and test/README.md says which script a new scene belongs in.
 
 | | |
 |-|-|
@@ -172,17 +228,6 @@ The page is all in site/src, and the scripts that film and measure it are in tes
 | State | playback, playhead, damper, game, casebook, store, saved_progress, kept_mystery, backup |
 | Drawings | plate, monitor, rig, stage, replay, replay_disc, speed_map |
 | Screens and their parts | app, learn, play, question, method, review, detective, clues, finding, score, share, next_button, rings_note, lab, slider, steady |
-
-A new scene for rule 18 goes in the script that's named for it. Each is kept under a minute.
-
-| What might flash | Script in test/ |
-|-|-|
-| Snapshots in Learn or the lab | flashing_snapshots_lab.mjs |
-| Snapshots in Puzzles or Detective | flashing_snapshots_games.mjs |
-| Snapshots on a zoomed page | flashing_snapshots_zoomed.mjs |
-| Anything, as one of the lab's four numbers is dragged | flashing_drag_lab.mjs |
-| Anything, as the replay's slider is dragged | flashing_drag_replay.mjs |
-| A new drawing that turns, at any setting | both flashing_bound_brightness.mjs and flashing_bound_area.mjs |
 
 It uses Stet's look, with its alert, and its tabs, toasts, tooltips and icons. It has no table, dialog, menu or shortcut that another part would fit.
 

@@ -1,5 +1,5 @@
 import test_tabs { BrowserTab, css, open_tab, wait }
-import ./helpers { degrees, meters, pick }
+import ./helpers { deduce, degrees, meters, offered, pick, tally }
 
 with test_tabs
 
@@ -23,6 +23,30 @@ test "every wrong choice is explained" {
     "Fits camera A, but B would show 4 forward, not 2 forward.",
     "The real speed. It fits both cameras.",
   ]
+}
+
+test "the puzzle that README.md works through runs as it's shown there" {
+  tab = open_tab("/?puzzle=4-77")
+  expect tab.has_text(css(".truth"), "4 markings") and offered(tab) == [9, 13, 22, 24, 35]
+  expect tab.texts(css(".monitor .rate b")) == ["11", "13"]
+  expect meters(tab) == ["−3 markings a second", "−3 markings a second"]
+  pick(tab, 35)
+  expect tab.is_visible("Yes, it's 35.")
+  expect tab.texts(css(".replay .camera-a figcaption b")) == ["Real speed 35", "If it were 9"]
+  expect tab.texts(css(".real .working")) == ["140 − 13 × 11 = −3", "140 − 11 × 13 = −3"]
+  for (speed, sum_a, sum_b) in [
+    (9, "36 − 3 × 11 = +3", "36 − 3 × 13 = −3"),
+    (13, "52 − 5 × 11 = −3", "52 − 4 × 13 = 0"),
+    (22, "88 − 8 × 11 = 0", "88 − 7 × 13 = −3"),
+    (24, "96 − 9 × 11 = −3", "96 − 7 × 13 = +5"),
+  ] {
+    compare(tab, speed)
+    expect tab.texts(css(".guess .working")) == [sum_a, sum_b]
+  }
+
+  tab.click("Next puzzle")
+  pick(tab, deduce(tab))
+  expect tally(tab)[0] == "1 of 18"
 }
 
 test "the note on the rings says that its number is a speed" {
